@@ -1,0 +1,159 @@
+// The model's data: the committed versions of each row, and what each session has yet to commit.
+// Uncommitted writes are kept apart, with their session, so no other session's read can reach them.
+
+// A session's position in the script.
+pub type SessionId = Size
+
+// The number of commits that a reader can see.
+pub type Snapshot = Size
+
+// A value for each column. The first is the key.
+pub type Row = List<Int>
+
+pub data RowId { table_id: Size, key: Int }
+
+// A deletion is a version with no row.
+type Version { committed_at: Snapshot, row: Row? }
+
+// How a session holds a row. Either way, nobody else may lock or write it.
+pub type Hold = locked | written(Row?)
+
+type Draft { holds: Map<RowId, Hold> = Map() }
+
+pub type Store {
+  pub readonly now: Snapshot,
+  versions: Map<RowId, List<Version>>,
+  drafts: List<Draft>,
+}
+  claim every _, versions in @versions {
+    every version in versions { version.committed_at <= @now }
+  }
+
+  // Two sessions never hold the same row.
+  claim every a in 0..@drafts.size {
+    every b in 0..@drafts.size {
+      every id: RowId {
+        if @drafts[a].holds.has(id) and @drafts[b].holds.has(id) { a == b }
+      }
+    }
+  }
+
+pub fn Store.new(setup: Map<RowId, Row>, session_count: Size) -> Store {
+  // A store starts with the setup rows and no others, and nobody holds any.
+  claim every id: RowId { result.committed(id, result.now) == setup.get(id) }
+  claim every id: RowId { result.holder(id) is none }
+
+  var versions = Map<RowId, List<Version>>()
+  for id, row in setup {
+    invariant every key: RowId { versions.has(key) == (setup.has(key) and not _rest.has(key)) }
+    invariant every key, kept in versions {
+      kept.size == 1 and kept[0].committed_at == 0 and kept[0].row == setup.get(key)
+    }
+
+    versions[id] = [Version { committed_at: 0, row }]
+  }
+
+  Store { now: 0, versions, drafts: List.filled(session_count, Draft {}) }
+}
+
+pub fn Store.committed(self, id: RowId, snapshot: Snapshot) -> Row? {
+  versions = try @versions.get(id)
+  (try versions.last_where(version => version.committed_at <= snapshot)).row
+}
+
+pub fn Store.is_changed_since(self, id: RowId, snapshot: Snapshot) -> Bool {
+  @versions.get(id) is some(versions)
+    and versions.last() is some(newest)
+    and newest.committed_at > snapshot
+}
+
+// Returns the row as this session sees it.
+pub fn Store.read(self, session: SessionId, id: RowId, snapshot: Snapshot) -> Row? {
+  if @drafts[session].holds.get(id) is some(:written(row)) { return row }
+  @committed(id, snapshot)
+}
+
+// Returns the rows that this session sees in a table, in the order of their keys.
+pub fn Store.scan(self, session: SessionId, table_id: Size, snapshot: Snapshot) -> List<Row> {
+  inserted = @drafts[session].holds.keys().filter(id => not @versions.has(id))
+  in_key_order(@versions.keys() + inserted, table_id).filter_map(id => @read(session, id, snapshot))
+}
+
+pub fn Store.committed_rows(self, table_id: Size) -> List<Row> {
+  in_key_order(@versions.keys(), table_id).filter_map(id => @committed(id, @now))
+}
+
+fn in_key_order(ids: [RowId], table_id: Size) -> List<RowId> {
+  ids.filter(id => id.table_id == table_id).sorted_by(id => id.key)
+}
+
+pub fn Store.holder(self, id: RowId) -> SessionId? {
+  @drafts.find_where(draft => draft.holds.has(id))
+}
+
+// Returns the other session that holds this row, if there is one.
+pub fn Store.blocker(self, session: SessionId, id: RowId) -> SessionId? {
+  holder = try @holder(id)
+  if holder == session { none } else { holder }
+}
+
+pub fn Store.lock(edit self, session: SessionId, id: RowId) {
+  require @blocker(session, id) is none
+
+  if not @drafts[session].holds.has(id) { @drafts[session].holds[id] = :locked }
+}
+
+// Writes a row, or deletes it if `row` is none.
+pub fn Store.write(edit self, session: SessionId, id: RowId, take row: Row?) {
+  require @blocker(session, id) is none
+
+  // The writer sees the write.
+  claim every snapshot: Snapshot { @read(session, id, snapshot) == old row }
+
+  // No other read changes, for this session or any other.
+  claim every reader in 0..@drafts.size {
+    every other: RowId, snapshot: Snapshot {
+      (reader == session and other == id)
+        or @read(reader, other, snapshot) == (old self).read(reader, other, snapshot)
+    }
+  }
+
+  @drafts[session].holds[id] = :written(row)
+}
+
+pub fn Store.commit(edit self, session: SessionId) {
+  // What an earlier snapshot shows doesn't change.
+  claim every id: RowId, snapshot: Snapshot {
+    if snapshot <= old @now {
+      @committed(id, snapshot) == (old self).committed(id, snapshot)
+    }
+  }
+
+  // A new snapshot shows just what the session saw, so none of anyone else's uncommitted writes.
+  claim every id: RowId {
+    @committed(id, @now) == (old self).read(session, id, old @now)
+  }
+
+  claim every id: RowId { @holder(id) != session }
+
+  draft = replace(edit @drafts[session], Draft {})
+  @now += 1
+  for id, hold in draft.holds {
+    if hold is :written(row) {
+      @versions.get_or_insert(id, []).push(Version { committed_at: @now, row })
+    }
+  }
+}
+
+// Returns the rows whose writes were undone.
+pub fn Store.roll_back(edit self, session: SessionId) -> List<RowId> {
+  // The session is left with only what's committed.
+  claim every id: RowId, snapshot: Snapshot {
+    @read(session, id, snapshot) == (old self).committed(id, snapshot)
+  }
+
+  claim every id: RowId { @holder(id) != session }
+
+  draft = replace(edit @drafts[session], Draft {})
+  draft.holds.filter_map((id, hold) => if hold is :written(_) { id } else { none })
+}
