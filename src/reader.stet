@@ -1,0 +1,99 @@
+// Reads a script's words, numbers and punctuation. Keywords may be in any case, and names may not.
+import scan
+
+const digits = ascii_set("0123456789")
+const word_bytes = ascii_set_where(c => c is 'a'..='z' | 'A'..='Z' | '0'..='9' | '_')
+
+const reserved: List<Text> = [
+  "and", "begin", "commit", "delete", "else", "failed", "for", "from", "if", "insert", "into",
+  "not", "or", "release", "rollback", "savepoint", "schedule", "select", "session", "set", "table",
+  "to", "update", "values", "where",
+]
+
+// A name, and where the script has it.
+pub data Name { text: Text, offset: Size }
+
+pub fn Name.is_variable(self) -> Bool { @text.starts_with("@") }
+
+pub type Reader { scanner: scan.Scanner }
+
+pub fn Reader.new(text: Str) -> Reader {
+  Reader { scanner: scan.new(text, scan.Comments { line: "#" }) }
+}
+
+// Returns where the next token starts.
+pub fn Reader.offset(edit self) -> Size {
+  _ = @scanner.skip_to_token()
+  @scanner.offset()
+}
+
+pub fn Reader.is_at_end(edit self) -> Bool { @scanner.skip_to_token() is none }
+
+pub fn Reader.error_at(self, offset: Size, message: Str) -> scan.ParseError {
+  @scanner.error_at(offset, message)
+}
+
+pub fn Reader.expected(edit self, what: Str) -> scan.ParseError {
+  offset = @offset()
+  word = @peek_word()
+  next = @scanner.peek() else return @error_at(offset, "expected {what}, but the script ends")
+  found: Text = if word.is_empty() { "{next}" } else { word }
+  @error_at(offset, "expected {what}, but found '{found}'")
+}
+
+fn Reader.peek_word(self) -> Text {
+  var ahead = copy @scanner
+  ahead.eat_word(word_bytes)
+}
+
+// Consumes a keyword or a piece of punctuation, if it comes next.
+pub fn Reader.eat(edit self, token: Str) -> Bool {
+  if not token[0].is_letter() { return @scanner.eat_token(token) }
+  @peek_word().equals_no_case_ascii(token) and not @scanner.eat_word(word_bytes).is_empty()
+}
+
+pub fn Reader.need(edit self, token: Str) {
+  if not @eat(token) { fail @expected("'{token}'") }
+}
+
+pub fn Reader.is_at(self, token: Str) -> Bool {
+  var ahead = copy self
+  ahead.eat(token)
+}
+
+pub fn Reader.is_at_name(self) -> Bool {
+  word = @peek_word()
+  not word.is_empty() and not word[0].is_digit() and not reserved.has(word.lower_ascii())
+}
+
+pub fn Reader.name(edit self, what: Str) -> Name {
+  if not @is_at_name() { fail @expected(what) }
+  offset = @offset()
+  Name { text: @scanner.eat_word(word_bytes), offset }
+}
+
+// A variable's name includes its @.
+pub fn Reader.variable(edit self) -> Name {
+  offset = @offset()
+  if not @eat("@") { fail @expected("a variable, such as @seen") }
+  word = @scanner.eat_while(word_bytes)
+  if word.is_empty() {
+    fail @error_at(offset, "expected a variable's name right after '@'")
+  }
+
+  Name { text: "@{word}", offset }
+}
+
+pub fn Reader.is_at_number(self) -> Bool {
+  var ahead = copy @scanner
+  _ = ahead.eat_token("-")
+  not ahead.eat_word(digits).is_empty()
+}
+
+pub fn Reader.number(edit self) -> Int {
+  if not @is_at_number() { fail @expected("a number") }
+  offset = @offset()
+  sign = if @eat("-") { "-" } else { "" }
+  written = "{sign}{@scanner.eat_word(word_bytes)}"
+  written.to_int() else fail @error_at(offset, "'{written}' isn't a 64-bit integer")
+}
