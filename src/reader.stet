@@ -97,3 +97,10 @@ pub fn Reader.number(edit self) -> Int {
   written = "{sign}{@scanner.eat_word(word_bytes)}"
   written.to_int() else fail @error_at(offset, "'{written}' isn't a 64-bit integer")
 }
+
+// Parses one or more items, with commas between them.
+pub fn Reader.list<T, E>(edit self, parse_item: fn(edit Reader) -> T fails E) -> List<T> {
+  var items: List<T> = [parse_item(edit self)]
+  while @eat(",") { items.push(parse_item(edit self)) }
+  items
+}
