@@ -1,3 +1,11 @@
 // What can go wrong for a session while a schedule runs. A fault is a result to report, and not a
 // mistake in the script.
-pub type Fault = division_by_zero | out_of_range | no_value(variable: Text)
+import ./store { RowId }
+
+pub type Fault =
+  | write_conflict(RowId)
+  | duplicate_key(RowId)
+  | not_one_row(found: Size)
+  | division_by_zero
+  | out_of_range
+  | no_value(variable: Text)

@@ -1,5 +1,5 @@
 // The statements that read or write rows.
-import ./expression { Condition, Expression }
+import ./expression { Condition, Expression, Scope, Variables }
 
 // The first column is the key.
 pub data Table { id: Size, name: Text, columns: List<Text> }
@@ -18,3 +18,11 @@ pub data Select { output: Output, into: List<Text>, is_locking: Bool }
 pub type Output = each_row(List<Expression>) | totals(List<Expression>)
 
 pub data Assignment { column: Size, value: Expression }
+
+pub fn Query.scope(self, row: [Int], variables: Variables) -> Scope {
+  Scope { variables, columns: @source.columns, row }
+}
+
+pub fn Query.matches(self, row: [Int], variables: Variables) -> Bool {
+  @scope(row, variables).holds(@filter)
+}
