@@ -66,6 +66,10 @@ pub fn Reader.is_at_name(self) -> Bool {
   not word.is_empty() and not word[0].is_digit() and not reserved.has(word.lower_ascii())
 }
 
+pub fn Reader.eat_name(edit self) -> Bool {
+  @is_at_name() and not @scanner.eat_word(word_bytes).is_empty()
+}
+
 pub fn Reader.name(edit self, what: Str) -> Name {
   if not @is_at_name() { fail @expected(what) }
   offset = @offset()
@@ -103,4 +107,10 @@ pub fn Reader.list<T, E>(edit self, parse_item: fn(edit Reader) -> T fails E) ->
   var items: List<T> = [parse_item(edit self)]
   while @eat(",") { items.push(parse_item(edit self)) }
   items
+}
+
+// Returns what has been read since `start`, on one line and without comments.
+pub fn Reader.text_since(self, start: Size) -> Text {
+  lines = @scanner.text_since(start).lines()
+  lines.flat_map(line => line.cut('#').0.words().list()).join(" ")
 }

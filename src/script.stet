@@ -1,0 +1,28 @@
+// A parsed script. Nothing changes one once it's built.
+import ./execution { Isolation }
+import ./query { Query, Table }
+import ./store { Row, RowId, SessionId }
+
+pub data Script {
+  tables: List<Table> = [],
+  setup: Map<RowId, Row> = Map(),
+  sessions: List<Session> = [],
+  schedules: List<Schedule> = [],
+}
+
+pub data Session { name: Text, isolation: Isolation, steps: List<Step> }
+
+// What a session does in one turn. Others only get to run partway through it if it has to wait.
+pub data Step { name: Text, statements: List<Frozen<Statement>> }
+
+// `text` is the statement as it was written, on one line.
+pub data Statement { text: Text, action: Action }
+
+pub type Action = query(Frozen<Query>) | commit | rollback
+
+pub data StepId { session: SessionId, index: Size }
+
+// It has each session's steps in order, from its first, but may leave out its last ones.
+pub type Schedule = List<StepId>
+
+pub fn Script.step(self, id: StepId) -> read Step { @sessions[id.session].steps[id.index] }

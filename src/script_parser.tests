@@ -1,0 +1,67 @@
+import scan
+
+const sample = """
+  # Two tables, one of them empty.
+  table stock (id, count) values (2, -20), (1, 10)
+  table orders (id)
+
+  session ann snapshot per transaction \{
+    a1: select count into @left   # a comment
+          from stock where id=1;
+        insert into orders values (@left)
+    a2: COMMIT
+  }
+  session bob snapshot per statement \{ b1: delete from stock; rollback }
+
+  schedule a1 b1
+    a2
+  schedule b1
+  """
+
+fn mistake(text: Str) -> Text {
+  _ = parse_script(text) catch e { return "{e.line}:{e.column}: {e.message}" }
+  "none"
+}
+
+fn mistake_after(from: Str, to: Str) -> Text { mistake(sample.replace(from, to)) }
+
+test "a script with every part" {
+  script = parse_script(sample)
+  expect script.tables.map(source => source.name) == ["stock", "orders"]
+  expect script.setup.values() == [[2, -20], [1, 10]]
+  expect script.sessions.map(session => session.isolation) == [:transaction, :statement]
+  expect script.sessions[0].steps[0].statements.map(statement => statement.text)
+    == ["select count into @left from stock where id=1", "insert into orders values (@left)"]
+  expect script.schedules.map(schedule => schedule.map(id => script.step(id).name).join(" "))
+    == ["a1 b1 a2", "b1"]
+}
+
+test "nothing is declared twice" {
+  expect mistake_after("table orders", "table stock") == "3:7: there's already a table 'stock'"
+  expect mistake_after("(id)", "(id, id)") == "3:19: there's already a column 'id'"
+  expect mistake_after("(1, 10)", "(2, 10)") == "2:42: stock already has the key 2"
+  expect mistake_after("bob", "ann") == "11:9: there's already a session 'ann'"
+  expect mistake_after("b1:", "a1:") == "11:38: there's already a step 'a1'"
+}
+
+test "a schedule keeps each session's order" {
+  expect mistake_after("schedule b1", "schedule a2") == "15:10: 'a1' has to come before 'a2'"
+  expect mistake_after("schedule b1", "schedule b1 b1") == "15:13: 'b1' is already in this schedule"
+  expect mistake_after("schedule b1", "schedule c1") == "15:10: no step 'c1' is declared above"
+  expect mistake_after("schedule b1", "schedule")
+    == "15:9: expected a step's name, but the script ends"
+}
+
+test "other mistakes" {
+  expect mistake("") == "1:1: expected a session, but the script ends"
+  expect mistake_after("COMMIT", "comit") == "9:7: expected a statement, but found 'comit'"
+  expect mistake_after("rollback", "rolback")
+    == "11:61: expected a statement, a step or '}', but found 'rolback'"
+  expect mistake_after("b1: ", "")
+    == "11:38: expected a step, as in 'a1: commit', but found 'delete'"
+  expect mistake_after("COMMIT", "begin").contains("a transaction starts with its first statement")
+  expect mistake_after("snapshot per statement", "").contains("'snapshot per statement' or")
+  expect mistake_after("delete from stock", "delete from stock where id = @left")
+    .contains("no earlier select")
+  expect mistake_after("id=1", "(".repeat(1000)).contains("nested too deeply")
+}
