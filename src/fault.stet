@@ -1,8 +1,9 @@
 // What can go wrong for a session while a schedule runs. A fault is a result to report, and not a
 // mistake in the script.
-import ./store { RowId }
+import ./store { RowId, SessionId }
 
 pub type Fault =
+  | deadlock(circle: List<SessionId>)
   | write_conflict(RowId)
   | duplicate_key(RowId)
   | not_one_row(found: Size)

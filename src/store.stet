@@ -91,6 +91,8 @@ pub fn Store.holder(self, id: RowId) -> SessionId? {
   @drafts.find_where(draft => draft.holds.has(id))
 }
 
+pub fn Store.held_by(self, session: SessionId) -> List<RowId> { @drafts[session].holds.keys() }
+
 // Returns the other session that holds this row, if there is one.
 pub fn Store.blocker(self, session: SessionId, id: RowId) -> SessionId? {
   holder = try @holder(id)

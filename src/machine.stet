@@ -1,0 +1,156 @@
+// Steps a script's sessions through one schedule, and records what happens.
+import ./execution { Execution, Reply, View }
+import ./expression { Variables }
+import ./fault { Fault }
+import ./query { Query }
+import ./script { Schedule, Script, Statement, StepId }
+import ./store { RowId, SessionId, Snapshot, Store }
+import ./waits { Wait, Waits }
+
+pub type Effect =
+  | replied(Reply, passed_over: List<RowId>)
+  | waits(Wait)
+  | failed(Fault, lost: List<RowId>)
+  | skipped
+  | committed
+  | rolled_back(lost: List<RowId>)
+
+// One statement's turn. A statement that waits has another each time that it's resumed.
+pub data Event { step: StepId, statement: Frozen<Statement>, is_resumed: Bool, effect: Effect }
+
+// A transaction starts with the first statement after the last one ended.
+type Transaction { first_snapshot: Snapshot? = none, has_failed: Bool = false }
+
+type Progress {
+  steps_started: Size = 0,
+  // What's left of the current step, with the next statement last.
+  todo: List<Frozen<Statement>> = [],
+  // How far that statement had got, if it had to wait.
+  paused: Execution? = none,
+  variables: Variables = Map(),
+  transaction: Transaction = Transaction {},
+}
+
+pub type Machine {
+  pub readonly script: read Script,
+  pub readonly store: Store,
+  pub readonly waits: Waits,
+  pub readonly schedule: Schedule = [],
+  pub readonly events: List<Event> = [],
+  sessions: List<Progress>,
+}
+
+pub fn Machine.new(script: Script) -> Machine {
+  // Every schedule starts from the setup rows, with no row held.
+  claim every id: RowId {
+    result.store.committed(id, result.store.now) == script.setup.get(id)
+  }
+
+  claim every id: RowId { result.store.holder(id) is none }
+
+  count = script.sessions.size
+  Machine {
+    script,
+    store: Store.new(script.setup, count),
+    waits: Waits.new(count),
+    sessions: List.filled(count, Progress {}),
+  }
+}
+
+// Returns the sessions that have a step left and aren't blocked.
+pub fn Machine.ready_sessions(self) -> List<SessionId> {
+  var ready = List<SessionId>()
+  for session, progress in @sessions {
+    has_step = progress.steps_started < @script.sessions[session].steps.size
+    if has_step and not @waits.by_waiter.has(session) { ready.push(session) }
+  }
+
+  ready
+}
+
+// Runs the session's next step until it ends or blocks, and then does the same for the sessions
+// that it released. If the session is blocked already, this returns its wait.
+pub fn Machine.take_step(edit self, session: SessionId) -> Wait? {
+  // A blocked session takes no step, and any other does.
+  claim result == (old @waits.by_waiter).get(session)
+  claim if result is not none { identical(self, old self) }
+
+  if @waits.by_waiter.get(session) is some(wait) { return wait }
+  step = StepId { session, index: @sessions[session].steps_started }
+  @schedule.push(step)
+  @sessions[session].steps_started += 1
+  @sessions[session].todo = @script.step(step).statements.reversed()
+
+  var runnable = Deque<SessionId>()
+  runnable.push_back(session)
+  while runnable.pop_front() is some(next) { @run(next, edit runnable) }
+  none
+}
+
+fn Machine.run(edit self, session: SessionId, edit runnable: Deque<SessionId>) {
+  step = StepId { session, index: @sessions[session].steps_started - 1 }
+  while @sessions[session].todo.pop() is some(statement) {
+    is_resumed = @sessions[session].paused is not none
+    effect = @perform(session, statement) catch fault { @fail_with(session, fault) }
+    @events.push(Event { step, statement, is_resumed, effect })
+    if effect is :waits(_) {
+      @sessions[session].todo.push(statement)
+      return
+    }
+
+    for waiter in @waits.release(wait => @store.holder(wait.row) != wait.holder) {
+      runnable.push_back(waiter)
+    }
+  }
+}
+
+fn Machine.perform(edit self, session: SessionId, statement: Statement) -> Effect {
+  require not @waits.by_waiter.has(session)
+
+  has_failed = @sessions[session].transaction.has_failed
+  match statement.action {
+    :commit if not has_failed => {
+      @sessions[session].transaction = Transaction {}
+      @store.commit(session)
+      :committed
+    }
+    :commit | :rollback => {
+      @sessions[session].transaction = Transaction {}
+      :rolled_back(@store.roll_back(session))
+    }
+    _ if has_failed => :skipped
+    :query(query) => @perform_query(session, query)
+  }
+}
+
+fn Machine.perform_query(edit self, session: SessionId, query: Frozen<Query>) -> Effect {
+  view = @view(session)
+  edit progress = @sessions[session]
+  var execution = progress.paused.take() else Execution.new(query, view, @store, progress.variables)
+  wait = execution.advance(edit @store, progress.variables)
+    else return :replied(execution.finish(edit progress.variables), execution.passed_over)
+
+  if @waits.add(session, wait) is some(circle) { fail Fault.deadlock(circle) }
+  progress.paused = execution
+  :waits(wait)
+}
+
+// Returns what a query that starts now would see.
+fn Machine.view(edit self, session: SessionId) -> View {
+  edit transaction = @sessions[session].transaction
+  first = transaction.first_snapshot else @store.now
+  transaction.first_snapshot = first
+  isolation = @script.sessions[session].isolation
+  snapshot = match isolation {
+    :statement => @store.now
+    :transaction => first
+  }
+
+  View { session, isolation, snapshot }
+}
+
+// The rows are freed at once, but the transaction lasts until the session ends it.
+fn Machine.fail_with(edit self, session: SessionId, fault: Fault) -> Effect {
+  @sessions[session].transaction.has_failed = true
+  :failed(fault, @store.roll_back(session))
+}

@@ -1,0 +1,79 @@
+import ./script_parser { parse_script }
+
+fn row_id(key: Int) -> RowId { RowId { table_id: 0, key } }
+
+// Each session is written as its steps, with "|" between them.
+fn script_of(isolation: Str, sessions: [Str]) -> Script {
+  var text = "table t (id, n) values (1, 10), (2, 20), (3, 30)\n"
+  for at, steps in sessions {
+    text += "session s{at} snapshot per {isolation} \{\n"
+    for index, step in steps.split('|').list() { text += "s{at}_{index}: {step}\n" }
+    text += "}\n"
+  }
+
+  parse_script(text)
+}
+
+// Takes a step, and returns whose statements ran and what became of each.
+fn Machine.play(edit self, session: SessionId) -> List<(SessionId, Effect)> {
+  before = @events.size
+  expect @take_step(session) is none
+  @events[before..].map(event => (event.step.session, event.effect))
+}
+
+fn read(n: Int) -> Effect { :replied(:rows([[n]]), []) }
+const updated: Effect = :replied(:updated(1), [])
+fn waits_for(holder: SessionId, key: Int) -> Effect { :waits(Wait { holder, row: row_id(key) }) }
+
+test "a snapshot lasts for a statement or for a transaction" {
+  (isolation, second_read) = each(("statement", 11), ("transaction", 10))
+  look = "select n from t where id = 1"
+  script = script_of(isolation, [
+    "{look} | {look} | {look}; commit; {look}",
+    "update t set n = 11 | commit",
+  ])
+  var machine = Machine.new(script)
+  expect machine.play(0) == [(0, read(10))]
+  _ = machine.play(1)
+  expect machine.play(0) == [(0, read(10))]
+  _ = machine.play(1)
+  expect machine.play(0) == [(0, read(second_read)), (0, :committed), (0, read(11))]
+}
+
+test "blocked sessions take no step, and get the row in the order that they came" {
+  steps = "update t set n = n + 1 where id = 1; select n from t where id = 1 | commit"
+  script = script_of("statement", [steps, steps, steps])
+  var machine = Machine.new(script)
+  _ = machine.play(0)
+  expect machine.play(2) == [(2, waits_for(0, 1))]
+  expect machine.play(1) == [(1, waits_for(0, 1))]
+  expect machine.ready_sessions() == [0]
+  expect machine.take_step(1) == Wait { holder: 0, row: row_id(1) }
+  expect machine.play(0) == [(0, :committed), (2, updated), (2, read(12)), (1, waits_for(2, 1))]
+  expect machine.play(2) == [(2, :committed), (1, updated), (1, read(13))]
+}
+
+test "a circle of three aborts the one that closes it, and not one that waits outside it" {
+  set = "update t set n = 0 where id ="
+  script = script_of("statement", [
+    "{set} 1 | {set} 2",
+    "{set} 2 | {set} 3",
+    "{set} 3 | {set} 1 | {set} 1; commit",
+    "{set} 1",
+  ])
+  var machine = Machine.new(script)
+  for session in [0, 1, 2, 3, 0, 1] { _ = machine.play(session) }
+  expect machine.play(2) == [(2, :failed(:deadlock([0, 1, 2]), [row_id(3)])), (1, updated)]
+  expect machine.waits.by_waiter.keys() == [3, 0]
+  expect machine.play(2) == [(2, :skipped), (2, :rolled_back([]))]
+}
+
+test "a rollback lets a transaction's waiting write through, and a commit makes it lose" {
+  (ending, expected) =
+    each(("rollback", updated), ("commit", Effect.failed(:write_conflict(row_id(1)), [])))
+  write = "update t set n = 0 where id = 1"
+  script = script_of("transaction", ["{write} | {ending}", write])
+  var machine = Machine.new(script)
+  for session in [0, 1] { _ = machine.play(session) }
+  expect machine.play(0).last() == (1, expected)
+}
