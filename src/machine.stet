@@ -57,6 +57,8 @@ pub fn Machine.new(script: Script) -> Machine {
   }
 }
 
+pub fn Machine.steps_started(self, session: SessionId) -> Size { @sessions[session].steps_started }
+
 // Returns the sessions that have a step left and aren't blocked.
 pub fn Machine.ready_sessions(self) -> List<SessionId> {
   var ready = List<SessionId>()

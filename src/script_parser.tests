@@ -1,5 +1,3 @@
-import scan
-
 const sample = """
   # Two tables, one of them empty.
   table stock (id, count) values (2, -20), (1, 10)
