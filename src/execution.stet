@@ -62,6 +62,8 @@ pub fn Execution.advance(edit self, edit store: Store, variables: Variables) -> 
 
 // Decides whether a row may be taken now. It fails if waiting wouldn't help.
 fn Execution.wait_before(self, id: RowId, store: Store) -> Wait? {
+  claim if succeeds and result is none { store.blocker(@view.session, id) is none }
+
   // A transaction with one snapshot never takes a row whose newest version it can't see.
   claim if succeeds and result is none and @view.isolation is :transaction {
     not store.is_changed_since(id, @view.snapshot)
@@ -90,6 +92,8 @@ fn Execution.take_row(
   edit store: Store,
   variables: Variables,
 ) -> Row? {
+  proved require store.blocker(@view.session, id) is none
+
   session = @view.session
   newest = if @query.verb is :insert(_) { target } else { try store.read(session, id, store.now) }
   if not @query.matches(newest, variables) { return none }

@@ -100,14 +100,14 @@ pub fn Store.blocker(self, session: SessionId, id: RowId) -> SessionId? {
 }
 
 pub fn Store.lock(edit self, session: SessionId, id: RowId) {
-  require @blocker(session, id) is none
+  proved require @blocker(session, id) is none
 
   if not @drafts[session].holds.has(id) { @drafts[session].holds[id] = :locked }
 }
 
 // Writes a row, or deletes it if `row` is none.
 pub fn Store.write(edit self, session: SessionId, id: RowId, take row: Row?) {
-  require @blocker(session, id) is none
+  proved require @blocker(session, id) is none
 
   // The writer sees the write.
   claim every snapshot: Snapshot { @read(session, id, snapshot) == old row }
