@@ -6,6 +6,7 @@ pub type Fault =
   | deadlock(circle: List<SessionId>)
   | write_conflict(RowId)
   | duplicate_key(RowId)
+  | no_savepoint(name: Text)
   | not_one_row(found: Size)
   | division_by_zero
   | out_of_range

@@ -14,6 +14,8 @@ pub type Effect =
   | skipped
   | committed
   | rolled_back(lost: List<RowId>)
+  | rolled_back_to(savepoint: Text, lost: List<RowId>)
+  | done
 
 // One statement's turn. A statement that waits has another each time that it's resumed.
 pub data Event { step: StepId, statement: Frozen<Statement>, is_resumed: Bool, effect: Effect }
@@ -120,9 +122,27 @@ fn Machine.perform(edit self, session: SessionId, statement: Statement) -> Effec
       @sessions[session].transaction = Transaction {}
       :rolled_back(@store.roll_back(session))
     }
+    :rollback_to(name) => {
+      depth = @savepoint_depth(session, name)
+      @sessions[session].transaction.has_failed = false
+      :rolled_back_to(name, @store.roll_back_to(session, depth))
+    }
     _ if has_failed => :skipped
     :query(query) => @perform_query(session, query)
+    :savepoint(name) => {
+      @store.set_savepoint(session, name)
+      :done
+    }
+    :release(name) => {
+      depth = @savepoint_depth(session, name)
+      @store.release_savepoint(session, depth)
+      :done
+    }
   }
+}
+
+fn Machine.savepoint_depth(self, session: SessionId, name: Str) -> Size {
+  @store.savepoint_depth(session, name) else fail Fault.no_savepoint(name)
 }
 
 fn Machine.perform_query(edit self, session: SessionId, query: Frozen<Query>) -> Effect {
@@ -151,8 +171,11 @@ fn Machine.view(edit self, session: SessionId) -> View {
   View { session, isolation, snapshot }
 }
 
-// The rows are freed at once, but the transaction lasts until the session ends it.
+// A fault undoes the work since the latest savepoint, and a deadlock undoes all of it. The rows are
+// freed at once, but the transaction stays failed until the session ends it or goes back.
 fn Machine.fail_with(edit self, session: SessionId, fault: Fault) -> Effect {
   @sessions[session].transaction.has_failed = true
-  :failed(fault, @store.roll_back(session))
+  savepoints = @store.savepoint_count(session)
+  if savepoints == 0 or fault is :deadlock(_) { return :failed(fault, @store.roll_back(session)) }
+  :failed(fault, @store.roll_back_to(session, savepoints - 1))
 }

@@ -77,3 +77,50 @@ test "a rollback lets a transaction's waiting write through, and a commit makes 
   for session in [0, 1] { _ = machine.play(session) }
   expect machine.play(0).last() == (1, expected)
 }
+
+test "going back to a savepoint releases only those who wait for later rows" {
+  set = "update t set n = 0 where id ="
+  script =
+    script_of("statement", ["{set} 1; savepoint s; {set} 2 | rollback to s", "{set} 1", "{set} 2"])
+  var machine = Machine.new(script)
+  for session in [0, 1, 2] { _ = machine.play(session) }
+  expect machine.play(0) == [(0, :rolled_back_to("s", [row_id(2)])), (2, updated)]
+  expect machine.waits.by_waiter.keys() == [1]
+}
+
+test "a fault undoes only the work since the latest savepoint, and going back recovers" {
+  script = script_of("transaction", [
+    "update t set n = 11 where id = 1; savepoint s | update t set n = 1 / (3 - id) "
+      + "| savepoint t; rollback to savepoint s; select sum(n) from t; commit",
+  ])
+  var machine = Machine.new(script)
+  _ = machine.play(0)
+  expect machine.play(0) == [(0, :failed(:division_by_zero, [row_id(1), row_id(2)]))]
+  expect machine.play(0)
+    == [(0, :skipped), (0, :rolled_back_to("s", [])), (0, read(61)), (0, :committed)]
+}
+
+test "a savepoint's name means the newest one that hasn't been released" {
+  back = "rollback to s; select count(*) from t"
+  script = script_of("statement", [
+    "savepoint s; delete from t where id = 1; savepoint s; delete from t; {back} "
+      + "| release s; {back} | release s; rollback to s",
+  ])
+  var machine = Machine.new(script)
+  expect machine.play(0).last() == (0, read(2))
+  expect machine.play(0).last() == (0, read(3))
+  expect machine.play(0).last() == (0, :failed(:no_savepoint("s"), []))
+}
+
+test "a deadlock's victim loses its savepoints too" {
+  set = "update t set n = 0 where id ="
+  script =
+    script_of("statement", ["{set} 1 | {set} 2", "{set} 2; savepoint s | {set} 1; rollback to s"])
+  var machine = Machine.new(script)
+  for session in [0, 1, 0] { _ = machine.play(session) }
+  expect machine.play(1) == [
+    (1, :failed(:deadlock([0, 1]), [row_id(2)])),
+    (1, :failed(:no_savepoint("s"), [])),
+    (0, updated),
+  ]
+}

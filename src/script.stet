@@ -18,7 +18,13 @@ pub data Step { name: Text, statements: List<Frozen<Statement>> }
 // `text` is the statement as it was written, on one line.
 pub data Statement { text: Text, action: Action }
 
-pub type Action = query(Frozen<Query>) | commit | rollback
+pub type Action =
+  | query(Frozen<Query>)
+  | commit
+  | rollback
+  | savepoint(name: Text)
+  | rollback_to(name: Text)
+  | release(name: Text)
 
 pub data StepId { session: SessionId, index: Size }
 

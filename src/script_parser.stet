@@ -137,8 +137,18 @@ fn Parser.parse_action(edit self) -> Action? {
   }
 
   if @input.eat("commit") { return :commit }
-  if @input.eat("rollback") { return :rollback }
+  if @input.is_at("savepoint") { return :savepoint(@parse_savepoint_name()) }
+  if @input.eat("release") { return :release(@parse_savepoint_name()) }
+  if @input.eat("rollback") {
+    return if @input.eat("to") { :rollback_to(@parse_savepoint_name()) } else { :rollback }
+  }
+
   :query(Frozen.of(try parse_query(edit @input, @script.tables, edit @variables)))
+}
+
+fn Parser.parse_savepoint_name(edit self) -> Text {
+  _ = @input.eat("savepoint")
+  @input.name("a savepoint's name").text
 }
 
 fn Parser.parse_schedule(edit self) -> Schedule {

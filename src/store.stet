@@ -18,7 +18,25 @@ type Version { committed_at: Snapshot, row: Row? }
 // How a session holds a row. Either way, nobody else may lock or write it.
 pub type Hold = locked | written(Row?)
 
-type Draft { holds: Map<RowId, Hold> = Map() }
+type Holds = Map<RowId, Hold>
+
+// `holds` is what the session held when it set the savepoint.
+type Savepoint { name: Text, holds: Holds }
+
+type Draft { holds: Holds = Map(), savepoints: List<Savepoint> = [] }
+  // Going back to a savepoint can free rows, but never takes one.
+  claim every savepoint in @savepoints { is_within(savepoint.holds, @holds) }
+  claim every later in 0..@savepoints.size {
+    every earlier in 0..later {
+      is_within(@savepoints[earlier].holds, @savepoints[later].holds)
+    }
+  }
+
+spec fn is_within(some_holds: Holds, all_holds: Holds) -> Bool {
+  every id: RowId {
+    if some_holds.has(id) { all_holds.has(id) }
+  }
+}
 
 pub type Store {
   pub readonly now: Snapshot,
@@ -157,5 +175,38 @@ pub fn Store.roll_back(edit self, session: SessionId) -> List<RowId> {
   claim every id: RowId { @holder(id) != session }
 
   draft = replace(edit @drafts[session], Draft {})
-  draft.holds.filter_map((id, hold) => if hold is :written(_) { id } else { none })
+  lost_writes(draft.holds, Map())
+}
+
+fn lost_writes(before: Holds, after: Holds) -> List<RowId> {
+  before.filter_map((id, hold) => if hold is :written(_) and after.get(id) != hold {
+    id
+  } else {
+    none
+  })
+}
+
+pub fn Store.set_savepoint(edit self, session: SessionId, name: Str) {
+  edit draft = @drafts[session]
+  draft.savepoints.push(Savepoint { name, holds: draft.holds })
+}
+
+// A savepoint's depth is the number of older ones. A name that's used twice means the newer one.
+pub fn Store.savepoint_depth(self, session: SessionId, name: Str) -> Size? {
+  @drafts[session].savepoints.find_last_where(savepoint => savepoint.name == name)
+}
+
+pub fn Store.savepoint_count(self, session: SessionId) -> Size { @drafts[session].savepoints.size }
+
+// Forgets a savepoint and those after it, but keeps the writes.
+pub fn Store.release_savepoint(edit self, session: SessionId, depth: Size) {
+  @drafts[session].savepoints.truncate(depth)
+}
+
+// Goes back to a savepoint, which stays set. Returns the rows whose writes were undone.
+pub fn Store.roll_back_to(edit self, session: SessionId, depth: Size) -> List<RowId> {
+  edit draft = @drafts[session]
+  draft.savepoints.truncate(depth + 1)
+  undone = replace(edit draft.holds, draft.savepoints[depth].holds)
+  lost_writes(undone, draft.holds)
 }

@@ -52,3 +52,18 @@ test "a rollback frees every row, and names the ones that were written" {
   expect store.scan(ann, 0, store.now) == [[2, 20]]
   expect store.holder(first) is none and store.holder(second) is none
 }
+
+test "going back to a savepoint restores its writes, and frees the rows taken since" {
+  var store = one_row()
+  store.write(ann, first, [1, 10])
+  store.set_savepoint(ann, "outer")
+  store.write(ann, first, [1, 11])
+  store.set_savepoint(ann, "inner")
+  store.lock(ann, second)
+
+  expect store.roll_back_to(ann, 0) == [first]
+  expect store.read(ann, first, store.now) == [1, 10]
+  expect store.held_by(ann) == [first]
+  expect store.savepoint_depth(ann, "outer") == 0
+  expect store.savepoint_depth(ann, "inner") is none
+}

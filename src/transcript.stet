@@ -27,8 +27,10 @@ fn describe(script: Script, effect: Effect) -> Text {
     :waits(wait) => "waits {wording.wait(script, wait)}"
     :failed(fault, lost) => "error: {wording.fault(script, fault)}{losses(script, lost)}"
     :skipped => "skipped, as the transaction has failed"
+    :done => "ok"
     :committed => "committed"
     :rolled_back(lost) => "rolled back{losses(script, lost)}"
+    :rolled_back_to(savepoint, lost) => "back at {savepoint}{losses(script, lost)}"
   }
 }
 

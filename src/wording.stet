@@ -41,6 +41,7 @@ pub fn fault(script: Script, it: Fault) -> Text {
     }
     :write_conflict(id) => "write conflict on {row_id(script, id)}"
     :duplicate_key(id) => "duplicate key {row_id(script, id)}"
+    :no_savepoint(name) => "no savepoint {name}"
     :not_one_row(found) => "into needs one row, but found {found}"
     :division_by_zero => "division by zero"
     :out_of_range => "integer out of range"
