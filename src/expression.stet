@@ -31,11 +31,17 @@ pub type Condition =
   | all_of(List<Condition>)
   | any_of(List<Condition>)
   | negated(Condition)
+  | has_failed
 
 pub type Variables = Map<Text, Int>
 
 // What the names in an expression stand for.
-pub data Scope { variables: read Variables, columns: [Text] = [], row: [Int] = [] }
+pub data Scope {
+  variables: read Variables,
+  columns: [Text] = [],
+  row: [Int] = [],
+  has_failed: Bool = false,
+}
 
 pub fn Scope.value(self, expression: Expression) -> Int {
   match expression {
@@ -56,6 +62,7 @@ pub fn Scope.holds(self, condition: Condition) -> Bool {
     :all_of(parts) => parts.all(part => @holds(part))
     :any_of(parts) => parts.any(part => @holds(part))
     :negated(inner) => not @holds(inner)
+    :has_failed => @has_failed
   }
 }
 

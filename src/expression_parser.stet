@@ -1,5 +1,5 @@
-// Parses expressions and conditions. The columns and variables that they use are added to `names`,
-// for the caller to check, since a select only names its table afterward.
+// Parses expressions and conditions. Each use of a column, a variable or `failed` is added to
+// `names`, for the caller to check, since a select only names its table afterward.
 import ./expression { Comparison, Condition, Expression, Operator }
 import ./reader { Name, Reader }
 
@@ -125,6 +125,11 @@ fn parse_atom(edit input: Reader, edit names: List<Name>) -> Parsed {
     inner = parse_or(edit input, edit names)
     input.need(")")
     return Parsed { term: inner.term, offset }
+  }
+
+  if input.eat("failed") {
+    names.push(Name { text: "failed", offset })
+    return Parsed { term: :truth(:has_failed), offset }
   }
 
   name = if input.is_at("@") { input.variable() } else { input.name("a value") }

@@ -1,9 +1,9 @@
 // Steps a script's sessions through one schedule, and records what happens.
 import ./execution { Execution, Reply, View }
-import ./expression { Variables }
+import ./expression { Scope, Variables }
 import ./fault { Fault }
 import ./query { Query }
-import ./script { Schedule, Script, Statement, StepId }
+import ./script { Block, Schedule, Script, Statement, StepId }
 import ./store { RowId, SessionId, Snapshot, Store }
 import ./waits { Wait, Waits }
 
@@ -15,6 +15,7 @@ pub type Effect =
   | committed
   | rolled_back(lost: List<RowId>)
   | rolled_back_to(savepoint: Text, lost: List<RowId>)
+  | branched(Bool)
   | done
 
 // One statement's turn. A statement that waits has another each time that it's resumed.
@@ -26,7 +27,7 @@ type Transaction { first_snapshot: Snapshot? = none, has_failed: Bool = false }
 type Progress {
   steps_started: Size = 0,
   // What's left of the current step, with the next statement last.
-  todo: List<Frozen<Statement>> = [],
+  todo: Block = [],
   // How far that statement had got, if it had to wait.
   paused: Execution? = none,
   variables: Variables = Map(),
@@ -126,6 +127,12 @@ fn Machine.perform(edit self, session: SessionId, statement: Statement) -> Effec
       depth = @savepoint_depth(session, name)
       @sessions[session].transaction.has_failed = false
       :rolled_back_to(name, @store.roll_back_to(session, depth))
+    }
+    :branch(condition, if_true, if_false) => {
+      edit progress = @sessions[session]
+      holds = Scope { variables: progress.variables, has_failed }.holds(condition)
+      progress.todo.append(if holds { if_true.reversed() } else { if_false.reversed() })
+      :branched(holds)
     }
     _ if has_failed => :skipped
     :query(query) => @perform_query(session, query)

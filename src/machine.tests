@@ -124,3 +124,34 @@ test "a deadlock's victim loses its savepoints too" {
     (0, updated),
   ]
 }
+
+test "a branch can wait partway through, and goes on from there" {
+  choose = "select n into @n from t where id = 1; if @n < 10 \{ rollback } else if @n = 10 \{ "
+    + "update t set n = @n where id = 2; select n from t where id = 2 } else \{ rollback }; commit"
+  script = script_of("statement", ["update t set n = 0 where id = 2 | commit", choose])
+  var machine = Machine.new(script)
+  _ = machine.play(0)
+  expect machine.play(1)
+    == [(1, read(10)), (1, :branched(false)), (1, :branched(true)), (1, waits_for(0, 2))]
+  expect machine.play(0) == [(0, :committed), (1, updated), (1, read(10)), (1, :committed)]
+}
+
+test "a branch can tell that its transaction has failed" {
+  (key, has_failed) = each((1, true), (4, false))
+  script = script_of("statement", [
+    "savepoint s; insert into t values ({key}, 0) | if failed \{ rollback to s } | commit",
+  ])
+  var machine = Machine.new(script)
+  _ = machine.play(0)
+  expect machine.play(0)[0] == (0, :branched(has_failed))
+  expect machine.play(0) == [(0, :committed)]
+}
+
+test "a branch on a variable that was never set is a fault, and takes neither side" {
+  script = script_of("statement", [
+    "select n into @n from t where id = 4; rollback | if @n = 0 \{ commit } else \{ commit }",
+  ])
+  var machine = Machine.new(script)
+  _ = machine.play(0)
+  expect machine.play(0) == [(0, :failed(:no_value("@n"), []))]
+}

@@ -34,6 +34,8 @@ pub fn check_names(input: Reader, names: [Name], source: Table?, variables: Set<
       if not variables.has(name.text) {
         fail input.error_at(name.offset, "no earlier select of this session sets {name.text}")
       }
+    } else if name.text == "failed" {
+      fail input.error_at(name.offset, "'failed' can only be used in an if")
     } else if source is some(known) {
       _ = find_column(input, known, name)
     } else {

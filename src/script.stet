@@ -1,5 +1,6 @@
 // A parsed script. Nothing changes one once it's built.
 import ./execution { Isolation }
+import ./expression { Condition }
 import ./query { Query, Table }
 import ./store { Row, RowId, SessionId }
 
@@ -13,9 +14,11 @@ pub data Script {
 pub data Session { name: Text, isolation: Isolation, steps: List<Step> }
 
 // What a session does in one turn. Others only get to run partway through it if it has to wait.
-pub data Step { name: Text, statements: List<Frozen<Statement>> }
+pub data Step { name: Text, statements: Block }
 
-// `text` is the statement as it was written, on one line.
+pub type Block = List<Frozen<Statement>>
+
+// `text` is the statement as it was written, on one line. A branch's leaves out its blocks.
 pub data Statement { text: Text, action: Action }
 
 pub type Action =
@@ -25,6 +28,7 @@ pub type Action =
   | savepoint(name: Text)
   | rollback_to(name: Text)
   | release(name: Text)
+  | branch(Condition, if_true: Block, if_false: Block)
 
 pub data StepId { session: SessionId, index: Size }
 

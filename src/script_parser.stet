@@ -1,9 +1,10 @@
 // Parses a whole script. Each table and step has to be declared before it's used.
 import ./execution { Isolation }
+import ./expression_parser { parse_condition }
 import ./query { Table }
-import ./query_parser { parse_query, parse_row }
+import ./query_parser { check_names, parse_query, parse_row }
 import ./reader { Name, Reader }
-import ./script { Action, Schedule, Script, Session, Statement, Step, StepId }
+import ./script { Action, Block, Schedule, Script, Session, Statement, Step, StepId }
 import ./store { RowId }
 
 type Parser {
@@ -114,8 +115,8 @@ fn Parser.is_at_label(self) -> Bool {
   ahead.eat_name() and ahead.eat(":")
 }
 
-fn Parser.parse_statements(edit self) -> List<Frozen<Statement>> {
-  var statements = List<Frozen<Statement>>()
+fn Parser.parse_statements(edit self) -> Block {
+  var statements = Block()
   while @parse_statement() is some(statement) {
     statements.push(Frozen.of(statement))
     _ = @input.eat(";")
@@ -126,8 +127,38 @@ fn Parser.parse_statements(edit self) -> List<Frozen<Statement>> {
 
 fn Parser.parse_statement(edit self) -> Statement? {
   start = @input.offset()
+  if @input.is_at("if") { return @parse_branch() }
   action = try @parse_action()
   Statement { text: @input.text_since(start), action }
+}
+
+fn Parser.parse_branch(edit self) -> Statement {
+  max_depth 200
+
+  start = @input.offset()
+  @input.need("if")
+  var names = List<Name>()
+  condition = parse_condition(edit @input, edit names)
+  check_names(@input, names.filter(name => name.text != "failed"), none, @variables)
+  text = @input.text_since(start)
+
+  if_true = @parse_block()
+  if_false: Block = if not @input.eat("else") {
+    []
+  } else if @input.is_at("if") {
+    [Frozen.of(@parse_branch())]
+  } else {
+    @parse_block()
+  }
+
+  Statement { text, action: :branch(condition, if_true, if_false) }
+}
+
+fn Parser.parse_block(edit self) -> Block {
+  @input.need("\{")
+  statements = @parse_statements()
+  if not @input.eat("}") { fail @input.expected("a statement or '}'") }
+  statements
 }
 
 fn Parser.parse_action(edit self) -> Action? {

@@ -63,3 +63,12 @@ test "other mistakes" {
     .contains("no earlier select")
   expect mistake_after("id=1", "(".repeat(1000)).contains("nested too deeply")
 }
+
+test "mistakes in a branch" {
+  expect mistake_after("COMMIT", "if count > 0 \{}")
+    == "9:10: a column can't be used here: did you mean @count?"
+  expect mistake_after("COMMIT", "if failed \{ a3: commit }")
+    == "9:19: expected a statement or '}', but found 'a3'"
+  expect mistake_after("id=1", "failed") == "7:26: 'failed' can only be used in an if"
+  expect mistake_after("COMMIT", "if failed \{".repeat(1000)).contains("nested too deeply")
+}

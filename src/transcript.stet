@@ -27,6 +27,7 @@ fn describe(script: Script, effect: Effect) -> Text {
     :waits(wait) => "waits {wording.wait(script, wait)}"
     :failed(fault, lost) => "error: {wording.fault(script, fault)}{losses(script, lost)}"
     :skipped => "skipped, as the transaction has failed"
+    :branched(holds) => "{holds}"
     :done => "ok"
     :committed => "committed"
     :rolled_back(lost) => "rolled back{losses(script, lost)}"
