@@ -2,7 +2,8 @@
 import cli
 import io
 import system
-import ./report { write_report }
+import ./report { Plan, write_report }
+import ./schedules { Limit }
 import ./script_parser { parse_script }
 
 const exit_impossible_schedule = 1
@@ -12,6 +13,8 @@ const exit_output_lost = 3
 // Steps a script's database sessions through interleavings, and shows what each one gets.
 data Options {
   script: cli.FileOrDash,  // the script, or - for standard input
+  enumerate: Bool,         // enumerate the schedules, even if the script lists some
+  limit: Limit = 1000,     // enumerate at most N schedules
 }
 
 Options is cli.Cli { script as "SCRIPT" }
@@ -34,11 +37,19 @@ fn main() -> u8 {
     return complain(exit_bad_input, "{name}:{e.line}:{e.column}: {e.message}")
   }
 
-  var are_all_possible = true
-  io.with_stdout(write => { are_all_possible = write_report(script, write) }) catch e {
+  plan: Plan = if options.enumerate or script.schedules.is_empty() {
+    :enumerated(options.limit)
+  } else {
+    :listed
+  }
+
+  var impossible_count = 0
+  io.with_stdout(write => {
+    impossible_count = write_report(script, plan, write).impossible_count
+  }) catch e {
     return complain(exit_output_lost, "the output is incomplete: {e.text()}")
   }
 
-  if are_all_possible { return 0 }
+  if impossible_count == 0 { return 0 }
   complain(exit_impossible_schedule, "a listed schedule gives a step to a blocked session")
 }

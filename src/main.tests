@@ -94,3 +94,13 @@ test "a reader that goes away ends the tool with 141" with scenarios {
     expect process.wait_for_exit(1m) == 141
   })
 }
+
+test "schedules are enumerated if none are listed, or on request" with scenarios {
+  with_script(crossed + "schedule a1", () => {
+    expect run_command("script --limit 2").stdout.contains("Listed 1 schedule")
+    expect run_command("script --enumerate") == run_command("-", input: crossed)
+    expect run_command("script --enumerate").stdout.contains("which is all of them")
+    expect run_command("script --enumerate --limit 2").stdout.contains("stopped at the limit")
+    expect run_command("script --limit 0").exit_code == 2
+  })
+}
