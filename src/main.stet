@@ -2,7 +2,7 @@
 import cli
 import io
 import system
-import ./report { Plan, write_report }
+import ./report { Plan, Transcripts, write_report }
 import ./schedules { Limit }
 import ./script_parser { parse_script }
 
@@ -15,9 +15,11 @@ data Options {
   script: cli.FileOrDash,  // the script, or - for standard input
   enumerate: Bool,         // enumerate the schedules, even if the script lists some
   limit: Limit = 1000,     // enumerate at most N schedules
+  // which schedules get a transcript: by default all if listed, else each outcome's first
+  transcripts: Transcripts?,
 }
 
-Options is cli.Cli { script as "SCRIPT" }
+Options is cli.Cli { script as "SCRIPT", transcripts as "--transcripts" }
 
 fn read_script(file: cli.FileOrDash) -> List<u8> {
   reader = io.reader_or_stdin(file.path())
@@ -43,9 +45,11 @@ fn main() -> u8 {
     :listed
   }
 
+  transcripts =
+    options.transcripts else (if plan is :listed { Transcripts.all } else { Transcripts.first })
   var impossible_count = 0
   io.with_stdout(write => {
-    impossible_count = write_report(script, plan, write).impossible_count
+    impossible_count = write_report(script, plan, transcripts, write).impossible_count
   }) catch e {
     return complain(exit_output_lost, "the output is incomplete: {e.text()}")
   }

@@ -104,3 +104,62 @@ test "schedules are enumerated if none are listed, or on request" with scenarios
     expect run_command("script --limit 0").exit_code == 2
   })
 }
+
+const lost_update = """
+  table t (id, n) values (1, 10)
+  session ann snapshot per statement \{
+    a1: select n into @n from t
+    a2: update t set n = @n + 1; commit
+  }
+  session bob snapshot per statement \{
+    b1: update t set n = n * 2
+    b2: commit
+  }
+
+  """
+
+test "schedules are grouped by outcome, whoever had to wait" with scenarios {
+  expected = """
+    Outcome 1, from 1 schedule
+      ann: a1 read (10); a2 updated 1 row; a2 committed
+      bob: b1 updated 1 row; b2 committed
+      final t: (1, 22)
+      Schedule 1: a1 a2 b1 b2
+
+    Outcome 2, from 4 schedules
+      ann: a1 read (10); a2 updated 1 row; a2 committed
+      bob: b1 updated 1 row; b2 committed
+      final t: (1, 11)
+      Schedule 2: a1 b1 a2 b2
+      Schedule 3: a1 b1 b2 a2
+      Schedule 4: b1 a1 a2 b2
+      Schedule 5: b1 a1 b2 a2
+
+    Outcome 3, from 1 schedule
+      ann: a1 read (20); a2 updated 1 row; a2 committed
+      bob: b1 updated 1 row; b2 committed
+      final t: (1, 21)
+      Schedule 6: b1 b2 a1 a2
+
+    Enumerated 6 schedules, which is all of them: 3 outcomes.
+
+    """
+  with_script(lost_update, () => {
+    expect run_command("script --transcripts off") == CommandResult { stdout: expected }
+  })
+}
+
+test "which schedules get a transcript" with scenarios {
+  listed = "schedule a1 b1 a2 b2  schedule b1 a1 b2 a2"
+  (options, numbers) = each(
+    ("", "1 2"),
+    ("--transcripts first", "1"),
+    ("--enumerate", "1 2 6"),
+    ("--enumerate --transcripts all", "1 2 3 4 5 6"),
+  )
+  with_script(lost_update + listed, () => {
+    lines = run_command("script {options}").stdout.lines().map(line => "{line}")
+    shown = lines.filter(line => line.starts_with("Schedule")).map(line => "{line[9..10]}")
+    expect shown.join(" ") == numbers
+  })
+}

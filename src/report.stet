@@ -1,5 +1,6 @@
-// Runs a script, and writes its report a piece at a time.
+// Runs a script, and writes its report: the transcripts as they come, and then the outcomes.
 import ./machine { Machine }
+import ./outcome { Outcome, outcome_of }
 import ./schedules { Limit, Refusal, enumerate, run_listed }
 import ./script { Schedule, Script }
 import ./transcript
@@ -7,10 +8,23 @@ import ./wording
 
 pub type Plan = listed | enumerated(Limit)
 
-pub type Report { count: Size = 0, pub readonly impossible_count: Size = 0 }
+// Which schedules get a transcript. `first` is the first one with each outcome.
+pub type Transcripts = all | first | off
 
-pub fn write_report<E>(script: Script, plan: Plan, write: fn([u8]) fails E) -> Report {
-  var report = Report {}, is_complete = true
+pub type Report {
+  transcripts: Transcripts,
+  count: Size = 0,
+  pub readonly impossible_count: Size = 0,
+  titles_by_outcome: Map<Outcome, List<Text>> = Map(),
+}
+
+pub fn write_report<E>(
+  script: Script,
+  plan: Plan,
+  transcripts: Transcripts,
+  write: fn([u8]) fails E,
+) -> Report {
+  var report = Report { transcripts }, is_complete = true
   match plan {
     :listed => for schedule in script.schedules {
       (machine, refusal) = run_listed(script, schedule)
@@ -27,17 +41,34 @@ pub fn write_report<E>(script: Script, plan: Plan, write: fn([u8]) fails E) -> R
     }
   }
 
+  var number = 0
+  for outcome, titles in report.titles_by_outcome {
+    number += 1
+    heading = "Outcome {number}, from {titles.size.with_noun("schedule", "schedules")}"
+    write(section(heading, outcome + titles))
+  }
+
   write(report.summary(plan, is_complete))
   report
 }
 
-// Counts a schedule, and returns its transcript.
+// Puts a schedule with its outcome, and returns its transcript if that's wanted.
 fn Report.add(edit self, machine: Machine) -> Text {
   @count += 1
-  lines = transcript.event_lines(machine) + transcript.ending_lines(machine)
-  section(@title(machine.script, machine.schedule), lines)
+  title = @title(machine.script, machine.schedule)
+  edit titles = @titles_by_outcome.get_or_insert(outcome_of(machine), [])
+  titles.push(title)
+  is_wanted = match @transcripts {
+    :all => true
+    :first => titles.size == 1
+    :off => false
+  }
+
+  if not is_wanted { return "" }
+  section(title, transcript.event_lines(machine) + transcript.ending_lines(machine))
 }
 
+// An impossible schedule has no outcome to be listed under, so it always gets a transcript.
 fn Report.add_impossible(
   edit self,
   machine: Machine,
@@ -56,12 +87,14 @@ fn Report.title(self, script: Script, schedule: Schedule) -> Text {
 
 fn Report.summary(self, plan: Plan, is_complete: Bool) -> Text {
   schedules = @count.with_noun("schedule", "schedules")
+  outcomes = @titles_by_outcome.size.with_noun("outcome", "outcomes")
   match plan {
     :listed if @impossible_count > 0 =>
-      "Listed {schedules}, {@impossible_count} of them impossible.\n"
-    :listed => "Listed {schedules}.\n"
-    :enumerated(_) if is_complete => "Enumerated {schedules}, which is all of them.\n"
-    :enumerated(_) => "Enumerated {schedules}, and stopped at the limit with more to run.\n"
+      "Listed {schedules}: {outcomes}, {@impossible_count} impossible.\n"
+    :listed => "Listed {schedules}: {outcomes}.\n"
+    :enumerated(_) if is_complete => "Enumerated {schedules}, which is all of them: {outcomes}.\n"
+    :enumerated(_) =>
+      "Enumerated {schedules}, and stopped at the limit with more to run: {outcomes} so far.\n"
   }
 }
 
