@@ -1,3 +1,5 @@
+import random
+import ./model { World, random_plan, script_text }
 import ./script_parser { parse_script }
 import ./wording
 
@@ -38,4 +40,28 @@ test "every schedule starts from the setup rows" {
   script =
     two_sessions("a1: update t set n = n + 1 a2: commit", "b1: update t set n = n + 1 b2: commit")
   _ = enumerate(script, 99, machine => { expect machine.store.committed_rows(0) == [[1, 12]] })
+}
+
+fn model_schedules(world: World, so_far: List<Size>) -> List<(List<Size>, List<List<Int>>)> {
+  if world.ready().is_empty() { return [(so_far, world.final_rows())] }
+  world.ready().flat_map(session => {
+    var next = copy world
+    next.step(session)
+    model_schedules(next, so_far + [session])
+  })
+}
+
+test "enumeration finds the plain model's schedules, and each can be listed" (seed: Int) {
+  var rng = random.new(seed)
+  plans = List.filled_by(3, _ => random_plan(edit rng, 1 + rng.below(2)))
+  script = parse_script(script_text(plans))
+  var found = List<(List<Size>, List<List<Int>>)>()
+  is_complete = enumerate(script, 90, machine => {
+    found.push((machine.schedule.map(step => step.session), machine.store.committed_rows(0)))
+    (alone, refusal) = run_listed(script, machine.schedule)
+    expect refusal is none and alone.events == machine.events
+  })
+
+  expect is_complete
+  expect found == model_schedules(World.new(plans), [])
 }

@@ -1,0 +1,304 @@
+// A second, plain model of the rules in README.md, which shares no code with the program. It has
+// one table with a few keys. A snapshot is a copy of the whole table, and savepoints are marks in a
+// log.
+import random
+
+const key_count = 4
+pub const setup = "table t (id, n) values (0, 0), (1, 1), (2, 2)\n"
+
+pub type Rows = key(Int) | even | every_row
+
+pub type Op =
+  | look(Rows)
+  | lock(Rows)
+  | add(Rows, Int)
+  | delete(Rows)
+  | insert(key: Int, value: Int)
+  | commit
+  | rollback
+  | savepoint(Int)
+  | back_to(Int)
+  | release(Int)
+  | if_failed(Op)
+
+pub data Plan { has_one_snapshot: Bool, steps: List<List<Op>> }
+
+pub fn random_plan(edit rng: random.Rng, step_count: Size) -> Plan {
+  steps =
+    List.filled_by(step_count, _ => List.filled_by(1 + rng.below(2), _ => random_op(edit rng)))
+  Plan { has_one_snapshot: rng.chance(0.5), steps }
+}
+
+fn random_op(edit rng: random.Rng) -> Op {
+  key = rng.below(key_count)
+  rows: Rows = match rng.below(6) {
+    0 => :even
+    1 => :every_row
+    else => :key(key)
+  }
+
+  match rng.below(20) {
+    0..=2 => :look(rows)
+    3 => :lock(rows)
+    4..=8 => :add(rows, 1 + rng.below(9))
+    9 => :delete(rows)
+    10 => :insert(key, rng.below(99))
+    11..=13 => :commit
+    14 => :rollback
+    15 | 16 => :savepoint(rng.below(2))
+    17 => :back_to(rng.below(2))
+    18 => :release(rng.below(2))
+    else => :if_failed(if rng.chance(0.5) { :rollback } else { :back_to(0) })
+  }
+}
+
+pub fn script_text(plans: [Plan]) -> Text {
+  var text = "{setup}"
+  for id, plan in plans {
+    text += "session s{id} snapshot per {if plan.has_one_snapshot { "transaction" } else { "statement" }} \{\n"
+    for at, step in plan.steps {
+      text += "s{id}_{at}: {step.map(op => op.source()).join("; ")}\n"
+    }
+
+    text += "}\n"
+  }
+
+  text
+}
+
+fn Rows.source(self) -> Text {
+  match self {
+    :key(key) => "where id = {key}"
+    :even => "where n % 2 = 0"
+    :every_row => ""
+  }
+}
+
+fn Op.source(self) -> Text {
+  match self {
+    :look(rows) => "select * from t {rows.source()}"
+    :lock(rows) => "select * from t {rows.source()} for update"
+    :add(rows, amount) => "update t set n = n + {amount} {rows.source()}"
+    :delete(rows) => "delete from t {rows.source()}"
+    :insert(key, value) => "insert into t values ({key}, {value})"
+    :commit => "commit"
+    :rollback => "rollback"
+    :savepoint(name) => "savepoint p{name}"
+    :back_to(name) => "rollback to p{name}"
+    :release(name) => "release p{name}"
+    :if_failed(op) => "if failed \{ {op.source()} }"
+  }
+}
+
+fn Rows.has(self, key: Int, value: Int?) -> Bool {
+  n = value else return false
+  match self {
+    :key(wanted) => key == wanted
+    :even => n % 2 == 0
+    :every_row => true
+  }
+}
+
+// `changes` counts the commits that wrote the row.
+type Cell { value: Int?, changes: Int = 0 }
+type Entry { key: Int, is_write: Bool, value: Int? }
+type Underway { keys: List<Int>, got: List<Text> = [] }
+
+type Client {
+  plan: Plan,
+  ops: List<Op> = [],
+  steps_taken: Size = 0,
+  log: List<Entry> = [],
+  marks: List<(Int, Size)> = [],
+  snapshot: List<Cell>? = none,
+  has_failed: Bool = false,
+  underway: Underway? = none,
+}
+
+type Waiting { waiter: Size, holder: Size, key: Int }
+type Trouble { text: Text, is_deadlock: Bool = false }
+
+pub type World {
+  cells: List<Cell> = [
+    Cell { value: 0 },
+    Cell { value: 1 },
+    Cell { value: 2 },
+    Cell { value: none },
+  ],
+  clients: List<Client>,
+  waiting: List<Waiting> = [],
+  pub lines: List<Text> = [],
+}
+
+pub fn World.new(plans: [Plan]) -> World { World { clients: plans.map(plan => Client { plan }) } }
+
+pub fn World.ready(self) -> List<Size> {
+  var ids = List<Size>()
+  for id, client in @clients {
+    is_blocked = @waiting.any(it => it.waiter == id)
+    if not is_blocked and client.steps_taken < client.plan.steps.size { ids.push(id) }
+  }
+
+  ids
+}
+
+pub fn World.final_rows(self) -> List<List<Int>> {
+  var rows = List<List<Int>>()
+  for key, cell in @cells {
+    if cell.value is some(n) { rows.push([key, n]) }
+  }
+
+  rows
+}
+
+pub fn World.step(edit self, first: Size) {
+  @clients[first].ops = @clients[first].plan.steps[@clients[first].steps_taken]
+  @clients[first].steps_taken += 1
+  var queue: List<Size> = [first]
+  while not queue.is_empty() {
+    id = queue.remove(0)
+    while not @clients[id].ops.is_empty() and not @waiting.any(it => it.waiter == id) {
+      op = @clients[id].ops.remove(0)
+      text = @perform(id, op) catch trouble {
+        edit client = @clients[id]
+        if trouble.is_deadlock { client.marks.clear() }
+        client.log.truncate(client.marks.last()?.1 else 0)
+        client.has_failed = true
+        "error: {trouble.text}"
+      }
+
+      @lines.push("s{id} {text}")
+      for it in copy @waiting {
+        if it.holder == id and not @clients[id].log.any(entry => entry.key == it.key) {
+          queue.push(it.waiter)
+          @waiting.retain(other => other.waiter != it.waiter)
+        }
+      }
+    }
+  }
+}
+
+fn World.perform(edit self, id: Size, op: Op) -> Text {
+  edit client = @clients[id]
+  if op is :commit | :rollback {
+    is_kept = op is :commit and not client.has_failed
+    for entry in client.log {
+      if is_kept and entry.is_write {
+        @cells[entry.key] = Cell { value: entry.value, changes: @cells[entry.key].changes + 1 }
+      }
+    }
+
+    client = Client { plan: client.plan, ops: client.ops, steps_taken: client.steps_taken }
+    return if is_kept { "committed" } else { "rolled back" }
+  }
+
+  match op {
+    :if_failed(inner) => {
+      if client.has_failed { client.ops.insert(0, inner) }
+      "{client.has_failed}"
+    }
+    :back_to(name) => {
+      client.marks.truncate(client.find_mark(name) + 1)
+      client.log.truncate(client.marks[client.marks.size - 1].1)
+      client.has_failed = false
+      "back at p{name}"
+    }
+    _ if client.has_failed => "skipped, as the transaction has failed"
+    :savepoint(name) => {
+      client.marks.push((name, client.log.size))
+      "ok"
+    }
+    :release(name) => {
+      client.marks.truncate(client.find_mark(name))
+      "ok"
+    }
+    else => @query(id, op)
+  }
+}
+
+fn Client.find_mark(self, name: Int) -> Size {
+  @marks.find_last_where(mark => mark.0 == name) else fail Trouble { text: "no savepoint p{name}" }
+}
+
+fn Client.sees(self, cells: [Cell], key: Int) -> Int? {
+  own = @log.last_where(entry => entry.key == key and entry.is_write) else return cells[key].value
+  own.value
+}
+
+fn World.query(edit self, id: Size, op: Op) -> Text {
+  if @clients[id].snapshot is none or not @clients[id].plan.has_one_snapshot {
+    @clients[id].snapshot = @cells
+  }
+
+  snapshot = copy (@clients[id].snapshot else panic("it was just taken"))
+  rows: Rows = match op {
+    :look(it) | :lock(it) | :add(it, _) | :delete(it) => it
+    :insert(key, _) => :key(key)
+    else => panic("not a query")
+  }
+
+  var keys = List<Int>()
+  for key in 0..key_count {
+    if rows.has(key, if op is :insert(_, n) { n } else { @clients[id].sees(snapshot, key) }) {
+      keys.push(key)
+    }
+  }
+
+  if op is :look(_) {
+    return read(keys.map(key => row_text(key, @clients[id].sees(snapshot, key))))
+  }
+
+  var work = @clients[id].underway.take() else Underway { keys }
+  while work.keys.first() is some(key) {
+    is_stale = @clients[id].plan.has_one_snapshot and snapshot[key].changes != @cells[key].changes
+    conflict = Trouble { text: "write conflict on t[{key}]" }
+    if is_stale and op is not :insert(_, _) { fail conflict }
+    if @clients.find_where(other => other.log.any(entry => entry.key == key)) is some(holder)
+        and holder != id {
+      if @leads_to(holder, id) { fail Trouble { text: "deadlock", is_deadlock: true } }
+      @waiting.push(Waiting { waiter: id, holder, key })
+      @clients[id].underway = work
+      @clients[id].ops.insert(0, op)
+      return "waits for s{holder} on t[{key}]"
+    }
+
+    newest = @clients[id].sees(@cells, key)
+    if op is :insert(_, _) and newest is not none {
+      fail Trouble { text: "duplicate key t[{key}]" }
+    }
+
+    if is_stale { fail conflict }
+    if op is :insert(_, _) or rows.has(key, newest) {
+      value: Int? = match op {
+        :insert(_, n) => n
+        :add(_, amount) => newest.map(n => n + amount)
+        else => none
+      }
+
+      @clients[id].log.push(Entry { key, is_write: op is not :lock(_), value })
+      work.got.push(row_text(key, newest))
+    }
+
+    _ = work.keys.remove(0)
+  }
+
+  count = work.got.size.with_noun("row", "rows")
+  match op {
+    :add(_, _) => "updated {count}"
+    :delete(_) => "deleted {count}"
+    :insert(_, _) => "inserted {count}"
+    else => read(work.got)
+  }
+}
+
+fn World.leads_to(self, from: Size, to: Size) -> Bool {
+  from == to or @waiting.any(it => it.waiter == from and @leads_to(it.holder, to))
+}
+
+fn row_text(key: Int, value: Int?) -> Text {
+  if value is some(n) { "({key}, {n})" } else { "none" }
+}
+
+fn read(rows: [Text]) -> Text {
+  if rows.is_empty() { "read no rows" } else { "read {rows.join(", ")}" }
+}

@@ -1,0 +1,46 @@
+import random
+import ./model { World, random_plan, script_text }
+import ./script_parser { parse_script }
+
+// Keeps a line's session and result. The model doesn't list lost rows or a circle's members.
+fn essentials(line: Str) -> Text {
+  session = line.words().get(1) else panic("no session")
+  result = (line.cut_text(" -> ").1 else panic("no result")).cut(';').0
+  "{session} {if result.starts_with("error: deadlock") { "error: deadlock" } else { result }}"
+}
+
+// Runs a random script in a random order on both, and returns the transcript.
+fn compare_with_model(seed: Int) -> List<Text> {
+  var rng = random.new(seed)
+  plans = List.filled_by(2 + rng.below(4), _ => random_plan(edit rng, 1 + rng.below(12)))
+  script = parse_script(script_text(plans))
+  var machine = Machine.new(script), world = World.new(plans)
+  while rng.choice(world.ready()) is some(session) {
+    expect machine.take_step(session) is none
+    world.step(session)
+    expect machine.ready_sessions() == world.ready()
+    expect machine.store.committed_rows(0) == world.final_rows()
+
+    // Nobody is left waiting for a row that's free, or for the wrong session.
+    for _, wait in machine.waits.by_waiter { expect machine.store.holder(wait.row) == wait.holder }
+  }
+
+  lines = event_lines(machine)
+  expect lines.map(line => essentials(line)) == world.lines
+  lines
+}
+
+test "any schedule's transcript agrees with the plain model" (seed: Int) {
+  _ = compare_with_model(seed)
+}
+
+test "the comparison reaches the rare cases" {
+  set_time_limit(120s)
+  var lines = List<Text>()
+  for seed in 0..2000 { lines.append(compare_with_model(seed)) }
+  for rare in ["deadlock", "write conflict", "duplicate key", "passes over", "back at p1; loses"] {
+    expect lines.count(line => line.contains(rare)) >= 10
+  }
+
+  expect lines.any(line => line.count("who waits for") >= 2)
+}
