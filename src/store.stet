@@ -117,8 +117,23 @@ pub fn Store.blocker(self, session: SessionId, id: RowId) -> SessionId? {
   if holder == session { none } else { holder }
 }
 
+// Nothing that's committed has changed, and nor has any other session's work.
+spec fn Store.differs_only_for(self, session: SessionId, before: Store) -> Bool {
+  @now == before.now
+    and identical(@versions, before.versions)
+    and @drafts.size == before.drafts.size
+    and every other in 0..@drafts.size {
+      other == session or identical(@drafts[other], before.drafts[other])
+    }
+}
+
 pub fn Store.lock(edit self, session: SessionId, id: RowId) {
   proved require @blocker(session, id) is none
+
+  claim @holder(id) == session and @differs_only_for(session, old self)
+  claim every other: RowId, snapshot: Snapshot {
+    @read(session, other, snapshot) == (old self).read(session, other, snapshot)
+  }
 
   if not @drafts[session].holds.has(id) { @drafts[session].holds[id] = :locked }
 }
@@ -126,6 +141,8 @@ pub fn Store.lock(edit self, session: SessionId, id: RowId) {
 // Writes a row, or deletes it if `row` is none.
 pub fn Store.write(edit self, session: SessionId, id: RowId, take row: Row?) {
   proved require @blocker(session, id) is none
+
+  claim @holder(id) == session and @differs_only_for(session, old self)
 
   // The writer sees the write.
   claim every snapshot: Snapshot { @read(session, id, snapshot) == old row }
@@ -149,6 +166,10 @@ pub fn Store.commit(edit self, session: SessionId) {
     }
   }
 
+  claim every other in 0..@drafts.size {
+    other == session or identical(@drafts[other], (old @drafts)[other])
+  }
+
   // A new snapshot shows just what the session saw, so none of anyone else's uncommitted writes.
   claim every id: RowId {
     @committed(id, @now) == (old self).read(session, id, old @now)
@@ -167,6 +188,8 @@ pub fn Store.commit(edit self, session: SessionId) {
 
 // Returns the rows whose writes were undone.
 pub fn Store.roll_back(edit self, session: SessionId) -> List<RowId> {
+  claim @differs_only_for(session, old self)
+
   // The session is left with only what's committed.
   claim every id: RowId, snapshot: Snapshot {
     @read(session, id, snapshot) == (old self).committed(id, snapshot)
@@ -187,6 +210,9 @@ fn lost_writes(before: Holds, after: Holds) -> List<RowId> {
 }
 
 pub fn Store.set_savepoint(edit self, session: SessionId, name: Str) {
+  claim @differs_only_for(session, old self)
+  claim identical(@drafts[session].holds, (old @drafts)[session].holds)
+
   edit draft = @drafts[session]
   draft.savepoints.push(Savepoint { name, holds: draft.holds })
 }
@@ -200,13 +226,41 @@ pub fn Store.savepoint_count(self, session: SessionId) -> Size { @drafts[session
 
 // Forgets a savepoint and those after it, but keeps the writes.
 pub fn Store.release_savepoint(edit self, session: SessionId, depth: Size) {
+  claim @differs_only_for(session, old self)
+  claim identical(@drafts[session].holds, (old @drafts)[session].holds)
+
   @drafts[session].savepoints.truncate(depth)
 }
 
 // Goes back to a savepoint, which stays set. Returns the rows whose writes were undone.
 pub fn Store.roll_back_to(edit self, session: SessionId, depth: Size) -> List<RowId> {
+  claim @differs_only_for(session, old self)
+  claim identical(@drafts[session].holds, (old @drafts)[session].savepoints[depth].holds)
+
   edit draft = @drafts[session]
   draft.savepoints.truncate(depth + 1)
   undone = replace(edit draft.holds, draft.savepoints[depth].holds)
   lost_writes(undone, draft.holds)
+}
+
+// Whatever a session writes after a savepoint, going back leaves it with the writes and locks that
+// it had. This only exists to be proved.
+pub fn savepoint_undoes_writes(
+  take store: Store,
+  session: SessionId,
+  writes: [(RowId, Row?)],
+) -> ProofOnly<Bool> {
+  proved require session < store.drafts.size
+
+  claim result
+
+  spec before = store.drafts[session].holds
+  depth = store.savepoint_count(session)
+  store.set_savepoint(session, "here")
+  for (id, row) in writes {
+    if store.blocker(session, id) is none { store.write(session, id, row) }
+  }
+
+  _ = store.roll_back_to(session, depth)
+  proof_only(identical(store.drafts[session].holds, before))
 }
