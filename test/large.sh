@@ -1,0 +1,56 @@
+#!/bin/sh
+# Runs scripts that are large in each direction through the built program, $PROGRAM.
+set -eu
+
+expect_text() {
+  grep -qF -- "$1" out || { echo "expected '$1', but the report ends: $(tail -n 3 out | cut -c 1-200)"; exit 1; }
+}
+
+# Many schedules: three sessions of four steps that never wait have 12! / (4! 4! 4!) orders.
+awk 'BEGIN {
+  print "table t (id, n) values (1, 0), (2, 0), (3, 0)"
+  for (s = 1; s <= 3; s++) {
+    printf "session s%d snapshot per statement {\n", s
+    printf "s%d_1: select sum(n) from t  s%d_2: update t set n = 1 where id = %d\n", s, s, s
+    printf "s%d_3: select sum(n) from t  s%d_4: commit }\n", s, s
+  }
+}' > schedules
+"$PROGRAM" schedules --limit 1000000 > out
+expect_text 'Enumerated 34,650 schedules, which is all of them'
+[ "$(grep '^  Schedule' out | cut -d: -f2 | sort -u | wc -l)" -eq 34650 ]
+
+# Many rows.
+awk 'BEGIN {
+  printf "table t (id, n) values (0, 0)"
+  for (i = 1; i < 100000; i++) printf ", (%d, 0)", i
+  print "\nsession a snapshot per statement { a1: update t set n = n + 1  a2: commit }"
+  print "session b snapshot per statement { b1: update t set n = n + 1  b2: select sum(n) from t }"
+}' > rows
+"$PROGRAM" rows > out
+expect_text 'b2 read (200000)'
+
+# Many steps.
+awk 'BEGIN {
+  print "table t (id, n) values (1, 0) session a snapshot per transaction {"
+  for (i = 0; i < 50000; i++) printf "a%d: savepoint s; update t set n = n + 1; commit\n", i
+  print "}"
+}' > steps
+"$PROGRAM" steps > out
+expect_text 'final t: (1, 50000)'
+
+# Many sessions, in one circle.
+awk 'BEGIN {
+  n = 500
+  printf "table t (id, n) values (0, 0)"
+  for (i = 1; i < n; i++) printf ", (%d, 0)", i
+  for (i = 0; i < n; i++) {
+    printf "\nsession s%d snapshot per statement { a%d: update t set n = 1 where id = %d", i, i, i
+    printf " b%d: update t set n = 1 where id = %d; commit }", i, (i + 1) % n
+  }
+  printf "\nschedule"
+  for (i = 0; i < n; i++) printf " a%d", i
+  for (i = 0; i < n; i++) printf " b%d", i
+}' > circle
+"$PROGRAM" circle > out
+[ "$(grep -c -- '-> error: deadlock' out)" -eq 1 ]
+[ "$(grep -c -- '-> committed' out)" -eq 499 ]
