@@ -114,3 +114,15 @@ pub fn Reader.text_since(self, start: Size) -> Text {
   lines = @scanner.text_since(start).lines()
   lines.flat_map(line => line.cut('#').0.words().list()).join(" ")
 }
+
+// SQL's comment marker would read as two minus signs, and could change a value unnoticed.
+pub fn Reader.reject_sql_comments(self) {
+  var offset = 0
+  for line in @scanner.text.split('\n') {
+    if line.cut('#').0.find_bytes("--") is some(at) {
+      fail @error_at(offset + at, "a comment starts with '#', and not '--'")
+    }
+
+    offset += line.size + 1
+  }
+}

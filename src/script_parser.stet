@@ -17,6 +17,7 @@ type Parser {
 
 pub fn parse_script(text: Str) -> Script {
   var parser = Parser { input: Reader.new(text) }
+  parser.input.reject_sql_comments()
   parser.parse_all() catch TooDeep(_) {
     offset = parser.input.offset()
     fail parser.input.error_at(offset, "this is nested too deeply")

@@ -72,3 +72,8 @@ test "mistakes in a branch" {
   expect mistake_after("id=1", "failed") == "7:26: 'failed' can only be used in an if"
   expect mistake_after("COMMIT", "if failed \{".repeat(1000)).contains("nested too deeply")
 }
+
+test "an SQL comment isn't taken for arithmetic" {
+  expect mistake_after("id=1", "id=1 -- 2") == "7:31: a comment starts with '#', and not '--'"
+  expect mistake_after("# a comment", "# -- a comment") == "none"
+}
