@@ -15,3 +15,15 @@ SPEC.md is a brief. Where it's silent, the model follows PostgreSQL's read commi
 5. A circle of waits aborts exactly one member, and nobody is aborted for a deadlock without a circle.
 6. Every schedule starts from identical data.
 7. Enumeration runs each possible schedule once, or says that it stopped at the limit.
+
+## Other rules
+- A step isn't interrupted, so a session that frees a row and takes it again in one step gets it ahead of those who were waiting.
+- A row is known by its key. A statement that waits while its row is deleted and inserted again goes on with the new row, where PostgreSQL would pass over it.
+- With a snapshot per transaction, inserting a key whose deletion was committed after the snapshot is a write conflict.
+- A savepoint's name that's used twice means the newer one. Releasing one, or going back to it, forgets those set after it.
+- A select that fails or is skipped leaves its variables as they were. Using one that has no value is an error, and an `if` that does so takes neither side.
+- Division rounds toward zero. Overflow and division by zero are errors of the session. The sum of no rows is 0.
+- An impossible schedule has no outcome, and its transcript is printed even with `--transcripts off`. `--limit` doesn't apply to listed schedules.
+- Keywords can't be names, apart from `snapshot`, `per`, `statement`, `transaction`, `count` and `sum`. Steps' names are unique across the script.
+- `--` is refused outside a comment, since it isn't one here.
+- Parentheses and branches nest to about 200 levels, where each `else if` counts as one.
