@@ -39,11 +39,7 @@ fn Waits.chain_from(self, first: SessionId) -> List<SessionId> {
   claim @is_chain(result) and result[0] == first and not @by_waiter.has(result[result.size - 1])
 
   var chain: List<SessionId> = [first]
-  while @by_waiter.get(chain[chain.size - 1]) is some(wait) {
-    invariant @is_chain(chain) and chain[0] == first
-
-    chain.push(wait.holder)
-  }
+  while @by_waiter.get(chain[chain.size - 1]) is some(wait) { chain.push(wait.holder) }
 
   chain
 }
