@@ -108,7 +108,7 @@ Proved, for every input, of the store of row versions and the list of waits:
 
 Proved of the code that drives them:
 - A blocked session's step is refused, and changes nothing.
-- A query is cleared to write or lock a row only if nobody else holds it and, with a snapshot per transaction, nobody has committed a change to it since.
+- A query is cleared to write or lock a row only if nobody else holds it and, with a snapshot per transaction, that snapshot shows the row as it's now committed.
 - A new run has exactly the setup rows, with none held.
 
 The rest is only tested: which snapshot and savepoint a statement uses, scans, that a refused wait aborts just its own session, who's released and when, that each schedule gets a new run, enumeration, grouping, parsing and the report. Random scripts are compared with a second, plain model, and the textbook anomalies with their known results. Nothing has been compared with a running database.

@@ -80,6 +80,8 @@ pub fn Store.committed(self, id: RowId, snapshot: Snapshot) -> Row? {
 }
 
 pub fn Store.is_changed_since(self, id: RowId, snapshot: Snapshot) -> Bool {
+  claim result or @committed(id, snapshot) == @committed(id, @now)
+
   @versions.get(id) is some(versions)
     and versions.last() is some(newest)
     and newest.committed_at > snapshot
@@ -106,6 +108,8 @@ fn in_key_order(ids: [RowId], table_id: Size) -> List<RowId> {
 }
 
 pub fn Store.holder(self, id: RowId) -> SessionId? {
+  claim every session in 0..@drafts.size { (result == session) == @drafts[session].holds.has(id) }
+
   @drafts.find_where(draft => draft.holds.has(id))
 }
 
@@ -113,6 +117,10 @@ pub fn Store.held_by(self, session: SessionId) -> List<RowId> { @drafts[session]
 
 // Returns the other session that holds this row, if there is one.
 pub fn Store.blocker(self, session: SessionId, id: RowId) -> SessionId? {
+  claim every other in 0..@drafts.size {
+    (result == other) == (other != session and @drafts[other].holds.has(id))
+  }
+
   holder = try @holder(id)
   if holder == session { none } else { holder }
 }
