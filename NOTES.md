@@ -6,6 +6,7 @@ SPEC.md is a brief. Where it's silent, the model follows PostgreSQL's read commi
 - **Which member of a circle is aborted?** The one whose wait would close it. It loses its whole transaction, even if it has savepoints.
 - **What if a listed schedule names a step of a blocked session?** The schedule stops there and is reported as impossible. The step isn't put off until later, since that would run an order that nobody listed.
 - **What is an outcome?** What each session got back, how it was left, and the committed rows. Who waited along the way is in the transcript, but doesn't split outcomes.
+- **Is a write lost if undoing it changes nothing?** "Loses its writes to" leaves out a row that the session had already written at the savepoint, with the values that it has now. It names any other row that was written since, even with its committed values.
 
 ## Rules that must always hold
 1. A session sees its own writes, and never another's uncommitted ones.

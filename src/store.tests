@@ -67,3 +67,15 @@ test "going back to a savepoint restores its writes, and frees the rows taken si
   expect store.savepoint_depth(ann, "outer") == 0
   expect store.savepoint_depth(ann, "inner") is none
 }
+
+test "a row that's written back to what the savepoint had isn't lost" {
+  var store = one_row()
+  store.write(ann, first, [1, 10])
+  store.set_savepoint(ann, "s")
+  store.write(ann, first, [1, 11])
+  store.write(ann, first, [1, 10])
+
+  // This one changes no value either, but undoing it leaves the row unwritten.
+  store.write(ann, second, [2, 20])
+  expect store.roll_back_to(ann, 0) == [second]
+}

@@ -2,13 +2,6 @@ import random
 import ./model { World, random_plan, script_text }
 import ./script_parser { parse_script }
 
-// Keeps a line's session and result. The model doesn't list lost rows or a circle's members.
-fn essentials(line: Str) -> Text {
-  session = line.words().get(1) else panic("no session")
-  result = (line.cut_text(" -> ").1 else panic("no result")).cut(';').0
-  "{session} {if result.starts_with("error: deadlock") { "error: deadlock" } else { result }}"
-}
-
 // Runs a random script in a random order on both, and returns the transcript.
 fn compare_with_model(seed: Int) -> List<Text> {
   var rng = random.new(seed)
@@ -19,14 +12,14 @@ fn compare_with_model(seed: Int) -> List<Text> {
     expect machine.take_step(session) is none
     world.step(session)
     expect machine.ready_sessions() == world.ready()
-    expect machine.store.committed_rows(0) == world.final_rows()
+    expect ending_lines(machine) == world.ending()
 
     // Nobody is left waiting for a row that's free, or for the wrong session.
     for _, wait in machine.waits.by_waiter { expect machine.store.holder(wait.row) == wait.holder }
   }
 
   lines = event_lines(machine)
-  expect lines.map(line => essentials(line)) == world.lines
+  expect lines == world.transcript()
   lines
 }
 
