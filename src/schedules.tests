@@ -1,5 +1,6 @@
 import random
-import ./model { World, random_plan, script_text }
+import ./model { World }
+import ./random_script { random_plan, script_text }
 import ./script_parser { parse_script }
 import ./wording
 
