@@ -1,21 +1,23 @@
 // A second, plain model of the rules in README.md, which shares no code with the program. It has
-// one table with a few keys. A snapshot is a copy of the whole table, and savepoints are marks in a
-// log.
-import ./random_script { Op, Plan, Rows, key_count }
-
-fn is_among(rows: Rows, key: Int, value: Int?) -> Bool {
-  n = value else return false
-  match rows {
-    :key(wanted) => key == wanted
-    :even => n % 2 == 0
-    :every_row => true
-  }
-}
+// two tables with a few keys. A snapshot is a copy of both, and savepoints are marks in a log.
+import ./random_script { Op, Plan, Rows, Slot, Table, slots }
 
 // `changes` counts the commits that wrote the row.
 type Cell { value: Int?, changes: Int = 0 }
-type Entry { key: Int, is_write: Bool, value: Int? }
-type Underway { keys: List<Int>, got: List<Text> = [], passed: List<Int> = [] }
+type Cells = Map<Slot, Cell>
+type Entry { slot: Slot, is_write: Bool, value: Int? }
+
+// A row, as its place and its column n.
+type Row = (Slot, Int)
+type Underway { left: List<Row>, got: List<Row> = [], passed: List<Slot> = [] }
+
+table first_value(source: Table, key: Int) -> Int? {
+  :t | -1 => 0
+  :t | 2  => 1
+  :t | 9  => 2
+  :r | 2  => 3
+  _  | _  => none
+}
 
 type Client {
   plan: Plan,
@@ -23,12 +25,12 @@ type Client {
   steps_taken: Size = 0,
   log: List<Entry> = [],
   marks: List<(Int, Size)> = [],
-  snapshot: List<Cell>? = none,
+  snapshot: Cells? = none,
   has_failed: Bool = false,
   underway: Underway? = none,
 }
 
-type Waiting { waiter: Size, holder: Size, key: Int }
+type Waiting { waiter: Size, holder: Size, slot: Slot }
 type Trouble { text: Text, circle: Text = "" }
 
 // `detail` is what a transcript adds to the result.
@@ -36,12 +38,7 @@ type Answer { text: Text, detail: Text = "" }
 type Turn { client: Size, step: Text, statement: Text, answer: Answer }
 
 pub type World {
-  cells: List<Cell> = [
-    Cell { value: 0 },
-    Cell { value: 1 },
-    Cell { value: 2 },
-    Cell { value: none },
-  ],
+  cells: Cells = Map.of(slots, slot => (slot, Cell { value: first_value(slot.source, slot.key) })),
   clients: List<Client>,
   waiting: List<Waiting> = [],
   turns: List<Turn> = [],
@@ -59,15 +56,6 @@ pub fn World.ready(self) -> List<Size> {
   ids
 }
 
-pub fn World.final_rows(self) -> List<List<Int>> {
-  var rows = List<List<Int>>()
-  for key, cell in @cells {
-    if cell.value is some(n) { rows.push([key, n]) }
-  }
-
-  rows
-}
-
 pub fn World.transcript(self) -> List<Text> {
   width = @turns.map(turn => turn.step.size).max() else 0
   @turns.map(
@@ -81,12 +69,12 @@ pub fn World.ending(self) -> List<Text> {
   var lines = List<Text>()
   for id, client in @clients {
     if not client.log.is_empty() {
-      lines.push(listing("s{id} still holds ", key => client.log.any(entry => entry.key == key)))
+      lines.push(listing("s{id} still holds ", slot => client.log.any(entry => entry.slot == slot)))
     }
 
     for it in @waiting {
       if it.waiter == id {
-        lines.push("s{id} still waits for s{it.holder} on t[{it.key}]")
+        lines.push("s{id} still waits for s{it.holder} on {it.slot.name()}")
       }
     }
 
@@ -95,7 +83,13 @@ pub fn World.ending(self) -> List<Text> {
     if not left.is_empty() { lines.push("s{id} never ran{left}") }
   }
 
-  lines + ["final t: {rows_text(@final_rows().map(row => row_text(row[0], row[1])))}"]
+  for source in Table.all {
+    rows =
+      slots.filter(slot => slot.source == source).filter_map(slot => (slot, try @cells[slot].value))
+    lines.push("final {source.name}: {rows_text(rows)}")
+  }
+
+  lines
 }
 
 pub fn World.step(edit self, first: Size) {
@@ -116,10 +110,10 @@ pub fn World.step(edit self, first: Size) {
       }
 
       step = "s{id}_{@clients[id].steps_taken - 1}"
-      statement = resumed + op.source().cut_text(" \{").0
+      statement = resumed + op.text().cut_text(" \{").0
       @turns.push(Turn { client: id, step, statement, answer })
       for it in copy @waiting {
-        if it.holder == id and not @clients[id].log.any(entry => entry.key == it.key) {
+        if it.holder == id and not @clients[id].log.any(entry => entry.slot == it.slot) {
           queue.push(it.waiter)
           @waiting.retain(other => other.waiter != it.waiter)
         }
@@ -139,7 +133,7 @@ fn World.perform(edit self, id: Size, op: Op) -> Answer {
 
     for entry in client.log {
       if entry.is_write {
-        @cells[entry.key] = Cell { value: entry.value, changes: @cells[entry.key].changes + 1 }
+        @cells[entry.slot] = Cell { value: entry.value, changes: @cells[entry.slot].changes + 1 }
       }
     }
 
@@ -174,20 +168,40 @@ fn World.perform(edit self, id: Size, op: Op) -> Answer {
 fn Client.go_back(edit self) -> Text {
   before = copy self
   @log.truncate(@marks.last()?.1 else 0)
-  listing("; loses its writes to ", key => before.last_write(key) != @last_write(key))
+  listing("; loses its writes to ", slot => before.last_write(slot) != @last_write(slot))
 }
 
-fn Client.last_write(self, key: Int) -> Entry? {
-  @log.last_where(entry => entry.key == key and entry.is_write)
+fn Client.last_write(self, slot: Slot) -> Entry? {
+  @log.last_where(entry => entry.slot == slot and entry.is_write)
 }
 
 fn Client.find_mark(self, name: Int) -> Size {
   @marks.find_last_where(mark => mark.0 == name) else fail Trouble { text: "no savepoint p{name}" }
 }
 
-fn Client.sees(self, cells: [Cell], key: Int) -> Int? {
-  own = @last_write(key) else return cells[key].value
+fn Client.sees(self, cells: Cells, slot: Slot) -> Int? {
+  own = @last_write(slot) else return cells[slot].value
   own.value
+}
+
+fn is_among(rows: Rows, slot: Slot, n: Int) -> Bool {
+  slot.source == rows.source and match rows.filter {
+    :key(wanted) => slot.key == wanted
+    :even => n % 2 == 0
+    :every_row => true
+  }
+}
+
+fn Client.start(self, op: Op, snapshot: Cells) -> Underway {
+  seen = slots.filter_map(slot => (slot, try @sees(snapshot, slot)))
+  match op {
+    :insert(rows) => Underway { left: rows }
+    :look(rows) => Underway { left: [], got: seen.filter(((slot, n)) => is_among(rows, slot, n)) }
+    :lock(rows) | :add(rows, _) | :delete(rows) => Underway {
+      left: seen.filter(((slot, n)) => is_among(rows, slot, n)),
+    }
+    else => panic("not a query")
+  }
 }
 
 fn World.query(edit self, id: Size, op: Op) -> Answer {
@@ -196,71 +210,64 @@ fn World.query(edit self, id: Size, op: Op) -> Answer {
   }
 
   snapshot = copy (@clients[id].snapshot else panic("it was just taken"))
-  rows: Rows = match op {
-    :look(it) | :lock(it) | :add(it, _) | :delete(it) => it
-    :insert(key, _) => :key(key)
-    else => panic("not a query")
-  }
-
-  var keys = List<Int>()
-  for key in 0..key_count {
-    if is_among(rows, key, if op is :insert(_, n) { n } else { @clients[id].sees(snapshot, key) }) {
-      keys.push(key)
-    }
-  }
-
-  if op is :look(_) {
-    return Answer { text: read(keys.map(key => row_text(key, @clients[id].sees(snapshot, key)))) }
-  }
-
-  var work = @clients[id].underway.take() else Underway { keys }
-  while work.keys.first() is some(key) {
-    is_stale = @clients[id].plan.has_one_snapshot and snapshot[key].changes != @cells[key].changes
-    conflict = Trouble { text: "write conflict on t[{key}]" }
-    if is_stale and op is not :insert(_, _) { fail conflict }
-    if @clients.find_where(other => other.log.any(entry => entry.key == key)) is some(holder)
+  var work = @clients[id].underway.take() else @clients[id].start(op, snapshot)
+  while work.left.first() is some((slot, n)) {
+    is_stale = @clients[id].plan.has_one_snapshot and snapshot[slot].changes != @cells[slot].changes
+    conflict = Trouble { text: "write conflict on {slot.name()}" }
+    if is_stale and op is not :insert(_) { fail conflict }
+    if @clients.find_where(other => other.log.any(entry => entry.slot == slot)) is some(holder)
         and holder != id {
       if @path(holder, id) is some(path) {
         fail Trouble { text: "deadlock", circle: " (s{id} waits for {path})" }
       }
 
-      @waiting.push(Waiting { waiter: id, holder, key })
+      @waiting.push(Waiting { waiter: id, holder, slot })
       @clients[id].underway = work
       @clients[id].ops.insert(0, op)
-      return Answer { text: "waits for s{holder} on t[{key}]" }
+      return Answer { text: "waits for s{holder} on {slot.name()}" }
     }
 
-    newest = @clients[id].sees(@cells, key)
-    if op is :insert(_, _) and newest is not none {
-      fail Trouble { text: "duplicate key t[{key}]" }
+    newest = @clients[id].sees(@cells, slot)
+    if op is :insert(_) and newest is not none {
+      fail Trouble { text: "duplicate key {slot.name()}" }
     }
 
     if is_stale { fail conflict }
-    if op is :insert(_, _) or is_among(rows, key, newest) {
-      value: Int? = match op {
-        :insert(_, n) => n
-        :add(_, amount) => newest.map(n => n + amount)
-        else => none
-      }
-
-      @clients[id].log.push(Entry { key, is_write: op is not :lock(_), value })
-      work.got.push(row_text(key, newest))
+    if @clients[id].entry_for(op, (slot, n), newest) is some(entry) {
+      @clients[id].log.push(entry)
+      work.got.push((slot, newest else n))
     } else {
-      work.passed.push(key)
+      work.passed.push(slot)
     }
 
-    _ = work.keys.remove(0)
+    _ = work.left.remove(0)
   }
 
   count = work.got.size.with_noun("row", "rows")
   text: Text = match op {
     :add(_, _) => "updated {count}"
     :delete(_) => "deleted {count}"
-    :insert(_, _) => "inserted {count}"
-    else => read(work.got)
+    :insert(_) => "inserted {count}"
+    else => "read {rows_text(work.got)}"
   }
 
-  Answer { text, detail: listing("; passes over ", key => work.passed.has(key)) }
+  Answer { text, detail: listing("; passes over ", slot => work.passed.has(slot)) }
+}
+
+// Returns none if the row is gone, or no longer matches.
+fn Client.entry_for(self, op: Op, row: Row, newest: Int?) -> Entry? {
+  (slot, n) = row
+  if op is :lock(rows) | :add(rows, _) | :delete(rows) and not is_among(rows, slot, try newest) {
+    return none
+  }
+
+  value: Int? = match op {
+    :insert(_) => n
+    :add(_, amount) => try newest + amount
+    else => none
+  }
+
+  Entry { slot, is_write: op is not :lock(_), value }
 }
 
 // Names the sessions that the waits lead through, if they lead from one to the other.
@@ -272,21 +279,11 @@ fn World.path(self, from: Size, to: Size) -> Text? {
 }
 
 // Names the chosen rows after some words, or says nothing if there are none.
-fn listing(words: Str, is_chosen: fn(Int) -> Bool) -> Text {
-  var names = List<Text>()
-  for key in 0..key_count {
-    if is_chosen(key) { names.push("t[{key}]") }
-  }
-
+fn listing(words: Str, is_chosen: fn(Slot) -> Bool) -> Text {
+  names = slots.filter(is_chosen).map(slot => slot.name())
   if names.is_empty() { "" } else { words + names.join(", ") }
 }
 
-fn row_text(key: Int, value: Int?) -> Text {
-  if value is some(n) { "({key}, {n})" } else { "none" }
+fn rows_text(rows: [Row]) -> Text {
+  if rows.is_empty() { "no rows" } else { rows.map(((slot, n)) => slot.row("{n}")).join(", ") }
 }
-
-fn rows_text(rows: [Text]) -> Text {
-  if rows.is_empty() { "no rows" } else { rows.join(", ") }
-}
-
-fn read(rows: [Text]) -> Text { "read {rows_text(rows)}" }

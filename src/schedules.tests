@@ -2,6 +2,7 @@ import random
 import ./model { World }
 import ./random_script { random_plan, script_text }
 import ./script_parser { parse_script }
+import ./transcript
 import ./wording
 
 fn two_sessions(first: Str, second: Str) -> Script {
@@ -43,8 +44,8 @@ test "every schedule starts from the setup rows" {
   _ = enumerate(script, 99, machine => { expect machine.store.committed_rows(0) == [[1, 12]] })
 }
 
-fn model_schedules(world: World, so_far: List<Size>) -> List<(List<Size>, List<List<Int>>)> {
-  if world.ready().is_empty() { return [(so_far, world.final_rows())] }
+fn model_schedules(world: World, so_far: List<Size>) -> List<(List<Size>, List<Text>)> {
+  if world.ready().is_empty() { return [(so_far, world.ending())] }
   world.ready().flat_map(session => {
     var next = copy world
     next.step(session)
@@ -56,9 +57,9 @@ test "enumeration finds the plain model's schedules, and each can be listed" (se
   var rng = random.new(seed)
   plans = List.filled_by(3, _ => random_plan(edit rng, 1 + rng.below(2)))
   script = parse_script(script_text(plans))
-  var found = List<(List<Size>, List<List<Int>>)>()
+  var found = List<(List<Size>, List<Text>)>()
   is_complete = enumerate(script, 90, machine => {
-    found.push((machine.schedule.map(step => step.session), machine.store.committed_rows(0)))
+    found.push((machine.schedule.map(step => step.session), transcript.ending_lines(machine)))
     (alone, refusal) = run_listed(script, machine.schedule)
     expect refusal is none and alone.events == machine.events
   })

@@ -37,4 +37,15 @@ test "the comparison reaches the rare cases" {
   }
 
   expect lines.any(line => line.count("who waits for") >= 2)
+
+  // Each pair is on one line.
+  for (first, second) in [
+    ("(resumed) insert", "inserted 2 rows"),
+    ("(resumed) insert", "duplicate key"),
+    ("insert", "deadlock"),
+    ("insert", "write conflict"),
+    ("loses its writes to t[", ", r["),
+  ] {
+    expect lines.any(line => line.contains(first) and line.contains(second))
+  }
 }
