@@ -1,6 +1,6 @@
 // A second, plain model of the rules in README.md, which shares no code with the program. It has
 // two tables with a few keys. A snapshot is a copy of both, and savepoints are marks in a log.
-import ./random_script { Op, Plan, Rows, Slot, Table, slots }
+import ./random_script { Op, Output, Plan, Rows, Slot, Table, Value, Variable, slots }
 
 // `changes` counts the commits that wrote the row.
 type Cell { value: Int?, changes: Int = 0 }
@@ -23,6 +23,7 @@ type Client {
   plan: Plan,
   ops: List<Op> = [],
   steps_taken: Size = 0,
+  variables: Map<Variable, Int> = Map(),
   log: List<Entry> = [],
   marks: List<(Int, Size)> = [],
   snapshot: Cells? = none,
@@ -137,7 +138,7 @@ fn World.perform(edit self, id: Size, op: Op) -> Answer {
       }
     }
 
-    client = Client { plan: client.plan, ops: client.ops, steps_taken: client.steps_taken }
+    client = Client { ..client, log: [], marks: [], snapshot: none, has_failed: false }
     return answer
   }
 
@@ -145,6 +146,11 @@ fn World.perform(edit self, id: Size, op: Op) -> Answer {
     :if_failed(inner) => {
       if client.has_failed { client.ops.insert(0, inner) }
       Answer { text: "{client.has_failed}" }
+    }
+    :if_small(value, if_true, if_false) => {
+      is_small = client.value(value) < 3
+      client.ops.insert(0, if is_small { if_true } else { if_false })
+      Answer { text: "{is_small}" }
     }
     :back_to(name) => {
       client.marks.truncate(client.find_mark(name) + 1)
@@ -184,23 +190,36 @@ fn Client.sees(self, cells: Cells, slot: Slot) -> Int? {
   own.value
 }
 
-fn is_among(rows: Rows, slot: Slot, n: Int) -> Bool {
+fn Client.value(self, value: Value) -> Int {
+  match value {
+    :number(n) => n
+    :variable(it) => @variables.get(it) else fail Trouble { text: "@{it.name} has no value" }
+  }
+}
+
+fn Client.matches(self, rows: Rows, row: Row) -> Bool {
+  (slot, n) = row
   slot.source == rows.source and match rows.filter {
     :key(wanted) => slot.key == wanted
     :even => n % 2 == 0
+    :at_least(value) => n >= @value(value)
     :every_row => true
   }
 }
 
 fn Client.start(self, op: Op, snapshot: Cells) -> Underway {
   seen = slots.filter_map(slot => (slot, try @sees(snapshot, slot)))
-  match op {
-    :insert(rows) => Underway { left: rows }
-    :look(rows) => Underway { left: [], got: seen.filter(((slot, n)) => is_among(rows, slot, n)) }
-    :lock(rows) | :add(rows, _) | :delete(rows) => Underway {
-      left: seen.filter(((slot, n)) => is_among(rows, slot, n)),
-    }
+  found: List<Row> = match op {
+    :insert(rows) => rows.map(((slot, value)) => (slot, @value(value)))
+    :select(rows, _, _) | :update(rows, _) | :delete(rows) =>
+      seen.filter(row => @matches(rows, row))
     else => panic("not a query")
+  }
+
+  if op is :select(_, _, false) {
+    Underway { left: [], got: found }
+  } else {
+    Underway { left: found }
   }
 }
 
@@ -245,10 +264,11 @@ fn World.query(edit self, id: Size, op: Op) -> Answer {
 
   count = work.got.size.with_noun("row", "rows")
   text: Text = match op {
-    :add(_, _) => "updated {count}"
+    :update(_, _) => "updated {count}"
     :delete(_) => "deleted {count}"
     :insert(_) => "inserted {count}"
-    else => "read {rows_text(work.got)}"
+    :select(_, output, _) => "read {@clients[id].read(output, work.got)}"
+    else => panic("not a query")
   }
 
   Answer { text, detail: listing("; passes over ", slot => work.passed.has(slot)) }
@@ -256,18 +276,38 @@ fn World.query(edit self, id: Size, op: Op) -> Answer {
 
 // Returns none if the row is gone, or no longer matches.
 fn Client.entry_for(self, op: Op, row: Row, newest: Int?) -> Entry? {
-  (slot, n) = row
-  if op is :lock(rows) | :add(rows, _) | :delete(rows) and not is_among(rows, slot, try newest) {
+  slot = row.0
+  if op is :insert(_) { return Entry { slot, is_write: true, value: row.1 } }
+  n = try newest
+  if op is :select(rows, _, _) | :update(rows, _) | :delete(rows)
+      and not @matches(rows, (slot, n)) {
     return none
   }
 
   value: Int? = match op {
-    :insert(_) => n
-    :add(_, amount) => try newest + amount
+    :update(_, :add(amount)) => n + @value(amount)
+    :update(_, :set(it)) => @value(it)
+    :update(_, :divide) => if n == 0 { fail Trouble { text: "division by zero" } } else { 12 / n }
     else => none
   }
 
-  Entry { slot, is_write: op is not :lock(_), value }
+  Entry { slot, is_write: op is not :select(_, _, _), value }
+}
+
+fn Client.read(edit self, output: Output, rows: [Row]) -> Text {
+  match output {
+    :whole_rows => rows_text(rows)
+    :into(variable) => {
+      [(_, n)] = rows else fail Trouble { text: "into needs one row, but found {rows.size}" }
+      @variables[variable] = n
+      "({n})"
+    }
+    :totals => {
+      @variables[:x] = rows.size
+      @variables[:y] = rows.sum(row => row.1)
+      "({@variables[:x]}, {@variables[:y]})"
+    }
+  }
 }
 
 // Names the sessions that the waits lead through, if they lead from one to the other.

@@ -24,65 +24,105 @@ pub fn Slot.row(self, n: Str) -> Text {
 }
 
 pub data Rows { source: Table, filter: Filter }
-pub type Filter = key(Int) | even | every_row
+pub type Filter = key(Int) | even | at_least(Value) | every_row
+
+pub type Variable = x | y
+pub type Value = number(Int) | variable(Variable)
+
+// `totals` puts the count in x and the sum in y.
+pub type Output = whole_rows | into(Variable) | totals
+
+// `divide` divides 12 by n, so it can fail partway through the rows.
+pub type Change = add(Value) | set(Value) | divide
 
 pub type Op =
-  | look(Rows)
-  | lock(Rows)
-  | add(Rows, Int)
+  | select(Rows, Output, is_locking: Bool)
+  | update(Rows, Change)
   | delete(Rows)
-  | insert(List<(Slot, Int)>)
+  | insert(List<(Slot, Value)>)
   | commit
   | rollback
   | savepoint(Int)
   | back_to(Int)
   | release(Int)
   | if_failed(Op)
+  | if_small(Value, if_true: Op, if_false: Op)
 
 pub data Plan { has_one_snapshot: Bool, steps: List<List<Op>> }
 
 pub fn random_plan(edit rng: random.Rng, step_count: Size) -> Plan {
-  steps =
-    List.filled_by(step_count, _ => List.filled_by(1 + rng.below(2), _ => random_op(edit rng)))
+  var author = Author { rng: random.new(rng.below(1 << 62)) }
+  steps = List.filled_by(step_count, _ => List.filled_by(1 + rng.below(2), _ => author.op()))
   Plan { has_one_snapshot: rng.chance(0.5), steps }
 }
 
-fn random_key(edit rng: random.Rng) -> Int { keys[rng.below(keys.size)] }
+// Writes one session. It only uses the variables that an earlier select has named.
+type Author { rng: random.Rng, named: List<Variable> = [] }
 
-// Most go to the emptier table, or they would nearly all fail.
-fn random_insert(edit rng: random.Rng) -> Op {
-  source: Table = if rng.chance(0.7) { :r } else { :t }
-  var rows = List<(Slot, Int)>()
-  for _ in 0..=rng.below(3) {
-    rows.push((Slot { source, key: random_key(edit rng) }, rng.below(99)))
+fn Author.op(edit self) -> Op {
+  match @rng.below(24) {
+    0..=3 => :select(@rows(), @output(), false)
+    4 => :select(@rows(), @output(), true)
+    5..=10 => :update(@rows(), @change())
+    11 => :delete(@rows())
+    12 | 13 => @insert()
+    14..=16 => :commit
+    17 => :rollback
+    18 | 19 => :savepoint(@rng.below(2))
+    20 => :back_to(@rng.below(2))
+    21 => :release(@rng.below(2))
+    22 => :if_failed(if @rng.chance(0.5) { :rollback } else { :back_to(0) })
+    else => :if_small(@value(), @op(), @op())
   }
-
-  :insert(rows)
 }
 
-fn random_op(edit rng: random.Rng) -> Op {
-  // One table is the busier, so that sessions often meet.
-  source: Table = if rng.chance(0.7) { :t } else { :r }
-  filter: Filter = match rng.below(6) {
+fn Author.key(edit self) -> Int { keys[@rng.below(keys.size)] }
+
+fn Author.value(edit self) -> Value {
+  if @rng.chance(0.5) and @rng.choice(@named) is some(variable) { return :variable(variable) }
+  :number(@rng.below(5))
+}
+
+// One table is the busier, so that sessions often meet.
+fn Author.rows(edit self) -> Rows {
+  filter: Filter = match @rng.below(7) {
     0 => :even
     1 => :every_row
-    else => :key(random_key(edit rng))
+    2 => :at_least(@value())
+    else => :key(@key())
   }
 
-  rows = Rows { source, filter }
-  match rng.below(21) {
-    0..=2 => :look(rows)
-    3 => :lock(rows)
-    4..=8 => :add(rows, 1 + rng.below(9))
-    9 => :delete(rows)
-    10 | 20 => random_insert(edit rng)
-    11..=13 => :commit
-    14 => :rollback
-    15 | 16 => :savepoint(rng.below(2))
-    17 => :back_to(rng.below(2))
-    18 => :release(rng.below(2))
-    else => :if_failed(if rng.chance(0.5) { :rollback } else { :back_to(0) })
+  Rows { source: if @rng.chance(0.8) { :t } else { :r }, filter }
+}
+
+fn Author.output(edit self) -> Output {
+  match @rng.below(4) {
+    0 => {
+      variable = Variable.all[@rng.below(2)]
+      @named.push(variable)
+      :into(variable)
+    }
+    1 => {
+      @named.extend(Variable.all)
+      :totals
+    }
+    else => :whole_rows
   }
+}
+
+fn Author.change(edit self) -> Change {
+  match @rng.below(8) {
+    0 => :divide
+    1 | 2 => :set(@value())
+    else => :add(@value())
+  }
+}
+
+// Most go to the emptier table, or they would nearly all fail.
+fn Author.insert(edit self) -> Op {
+  source: Table = if @rng.chance(0.7) { :r } else { :t }
+  count = 1 + @rng.below(3)
+  :insert(List.filled_by(count, _ => (Slot { source, key: @key() }, @value())))
 }
 
 pub fn script_text(plans: [Plan]) -> Text {
@@ -99,27 +139,55 @@ pub fn script_text(plans: [Plan]) -> Text {
   text
 }
 
+fn Value.text(self) -> Text {
+  match self {
+    :number(n) => "{n}"
+    :variable(variable) => "@{variable.name}"
+  }
+}
+
 fn Filter.text(self) -> Text {
   match self {
     :key(key) => " where id = {key}"
     :even => " where n % 2 = 0"
+    :at_least(value) => " where n >= {value.text()}"
     :every_row => ""
+  }
+}
+
+fn Output.text(self) -> Text {
+  match self {
+    :whole_rows => "*"
+    :into(variable) => "n into @{variable.name}"
+    :totals => "count(*), sum(n) into @x, @y"
+  }
+}
+
+fn Change.text(self) -> Text {
+  match self {
+    :add(value) => "n + {value.text()}"
+    :set(value) => value.text()
+    :divide => "12 / n"
   }
 }
 
 pub fn Op.text(self) -> Text {
   match self {
-    :look(rows) => "select * from {rows.source.name}{rows.filter.text()}"
-    :lock(rows) => "select * from {rows.source.name}{rows.filter.text()} for update"
-    :add(rows, amount) => "update {rows.source.name} set n = n + {amount}{rows.filter.text()}"
+    :select(
+      rows, output, is_locking,
+    ) => "select {output.text()} from {rows.source.name}{rows.filter.text()}"
+      + if is_locking { " for update" } else { "" }
+    :update(rows, change) => "update {rows.source.name} set n = {change.text()}{rows.filter.text()}"
     :delete(rows) => "delete from {rows.source.name}{rows.filter.text()}"
     :insert(rows) => "insert into {rows[0].0.source.name} values "
-      + rows.map(((slot, n)) => slot.row("{n}")).join(", ")
+      + rows.map(((slot, value)) => slot.row(value.text())).join(", ")
     :commit => "commit"
     :rollback => "rollback"
     :savepoint(name) => "savepoint p{name}"
     :back_to(name) => "rollback to p{name}"
     :release(name) => "release p{name}"
     :if_failed(op) => "if failed \{ {op.text()} }"
+    :if_small(value, if_true, if_false) =>
+      "if {value.text()} < 3 \{ {if_true.text()} } else \{ {if_false.text()} }"
   }
 }

@@ -45,6 +45,15 @@ test "the comparison reaches the rare cases" {
     ("insert", "deadlock"),
     ("insert", "write conflict"),
     ("loses its writes to t[", ", r["),
+    ("(resumed) select n into @", "-> read"),
+    ("(resumed) update t set n = @", "-> updated 1 row"),
+    ("where n >= @", "passes over"),
+    ("7, @", "-> inserted"),
+    ("if @", "-> true"),
+    ("if @", "-> false"),
+    ("if @", "has no value"),
+    ("for update", "into needs one row, but found 2"),
+    ("division by zero", "loses its writes"),
   ] {
     expect lines.any(line => line.contains(first) and line.contains(second))
   }
