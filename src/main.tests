@@ -1,5 +1,9 @@
 // These tests run the real main on a simulated machine.
+import random
 import server/scenarios { CommandResult, run_command, start_command }
+import ./model { World }
+import ./model_report { Order, all_orders, expected_report, step_names }
+import ./random_script { random_plan, script_text }
 
 const crossed = """
   table t (id, n) values (1, 10), (2, 20)
@@ -161,5 +165,85 @@ test "which schedules get a transcript" with scenarios {
     lines = run_command("script {options}").stdout.lines().map(line => "{line}")
     shown = lines.filter(line => line.starts_with("Schedule")).map(line => "{line[9..10]}")
     expect shown.join(" ") == numbers
+  })
+}
+
+fn random_transcripts(edit rng: random.Rng) -> Text { ["all", "first", "off"][rng.below(3)] }
+
+// Enumerates a random script, up to a limit that's often at its last schedule. Returns the report.
+fn compare_enumerated(seed: Int) -> Text {
+  var rng = random.new(seed)
+  session_count = 2 + rng.below(2)
+  plans =
+    List.filled_by(session_count, _ => random_plan(edit rng, 1 + rng.below(8 / session_count)))
+  all = all_orders(World.new(plans))
+  limit = max(1, [1 + rng.below(all.size), all.size - 1, all.size, 1000][rng.below(4)])
+  orders = all.first_items(limit)
+  transcripts = random_transcripts(edit rng)
+  expected = expected_report(plans, orders, transcripts)
+
+  outcomes = expected.outcome_count.with_noun("outcome", "outcomes")
+  summary = "Enumerated {orders.size.with_noun("schedule", "schedules")}, "
+    + if limit < all.size {
+      "and stopped at the limit with more to run: {outcomes} so far.\n"
+    } else {
+      "which is all of them: {outcomes}.\n"
+    }
+
+  result = run_command("- --limit {limit} --transcripts {transcripts}", input: script_text(plans))
+  expect result == CommandResult { stdout: expected.body + summary }
+  result.stdout
+}
+
+// Lists random schedules, which may stop early, repeat or be impossible. Returns the report.
+fn compare_listed(seed: Int) -> Text {
+  var rng = random.new(seed), turns = Order(), orders = List<Order>()
+  plans = List.filled_by(2 + rng.below(3), _ => random_plan(edit rng, 1 + rng.below(6)))
+  for id, plan in plans { turns.grow_by(plan.steps.size, id) }
+  var text = script_text(plans)
+  for _ in 0..=rng.below(20) {
+    rng.shuffle(edit turns)
+    order = turns.first_items(1 + rng.below(2 * turns.size))
+    text += "schedule {step_names(order).join(" ")}\n"
+    orders.push(order)
+  }
+
+  transcripts = random_transcripts(edit rng)
+  expected = expected_report(plans, orders, transcripts)
+  var summary = "Listed {orders.size.with_noun("schedule", "schedules")}: "
+    + expected.outcome_count.with_noun("outcome", "outcomes")
+  if expected.impossible_count > 0 { summary += ", {expected.impossible_count} impossible" }
+
+  result = run_command("- --transcripts {transcripts}", input: text)
+  expect result.stdout == "{expected.body}{summary}.\n"
+  expect result.exit_code == if expected.impossible_count > 0 { 1 } else { 0 }
+  result.stdout
+}
+
+test "any script's whole report agrees with the plain model" (seed: Int) with scenarios {
+  with_script("", () => {
+    _ = compare_enumerated(seed)
+    _ = compare_listed(seed)
+  })
+}
+
+test "the comparison of reports reaches the rare cases" with scenarios {
+  set_time_limit(120s)
+  with_script("", () => {
+    var reports = ""
+    for seed in 0..1000 { reports += compare_enumerated(seed) + compare_listed(seed) }
+    for rare in [
+      "impossible:",
+      "stopped at the limit",
+      "still waits",
+      "never ran",
+      "error: deadlock;",
+      "error: write conflict",
+      "passes over",
+      "back at p",
+      "from 10 schedules",
+    ] {
+      expect reports.contains(rare)
+    }
   })
 }

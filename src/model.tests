@@ -66,6 +66,26 @@ pub fn World.transcript(self) -> List<Text> {
   )
 }
 
+pub fn World.wait_of(self, id: Size) -> Text? {
+  wait = try @waiting.first_where(it => it.waiter == id)
+  "waits for s{wait.holder} on {wait.slot.name()}"
+}
+
+pub fn World.outcome(self) -> List<Text> {
+  left_out = ["waits", "skipped", "true", "false", "ok"]
+  var lines = List<Text>()
+  for id in 0..@clients.size {
+    results = @turns
+      .filter(
+        turn => turn.client == id and not left_out.any(it => turn.answer.text.starts_with(it))
+      )
+      .map(turn => "{turn.step} {turn.answer.text}")
+    if not results.is_empty() { lines.push("s{id}: {results.join("; ")}") }
+  }
+
+  lines + @ending()
+}
+
 pub fn World.ending(self) -> List<Text> {
   var lines = List<Text>()
   for id, client in @clients {
@@ -73,12 +93,7 @@ pub fn World.ending(self) -> List<Text> {
       lines.push(listing("s{id} still holds ", slot => client.log.any(entry => entry.slot == slot)))
     }
 
-    for it in @waiting {
-      if it.waiter == id {
-        lines.push("s{id} still waits for s{it.holder} on {it.slot.name()}")
-      }
-    }
-
+    if @wait_of(id) is some(wait) { lines.push("s{id} still {wait}") }
     var left = ""
     for at in client.steps_taken..client.plan.steps.size { left += " s{id}_{at}" }
     if not left.is_empty() { lines.push("s{id} never ran{left}") }

@@ -1,0 +1,75 @@
+// The whole report that the plain model expects.
+import ./model { World }
+import ./random_script { Plan }
+
+// Whose turn each is.
+pub type Order = List<Size>
+
+// Returns each order that goes on until nobody can take a step, with earlier sessions first.
+pub fn all_orders(world: World) -> List<Order> {
+  if world.ready().is_empty() { return [[]] }
+  var orders = List<Order>()
+  for id in world.ready() {
+    var next = copy world
+    next.step(id)
+    for rest in all_orders(next) { orders.push([id] + rest) }
+  }
+
+  orders
+}
+
+pub fn step_names(order: [Size]) -> List<Text> {
+  List.filled_by(order.size, at => "s{order[at]}_{order[..at].count(id => id == order[at])}")
+}
+
+type Group { outcome: List<Text>, titles: List<Text> }
+
+// `body` is all but the last line.
+pub data Expected { body: Text, outcome_count: Size, impossible_count: Size }
+
+pub fn expected_report(plans: [Plan], orders: [Order], transcripts: Str) -> Expected {
+  var body = "", groups = List<Group>(), impossible_count: Size = 0
+  for at, order in orders {
+    title = "Schedule {at + 1}: {step_names(order).join(" ")}"
+    var world = World.new(plans)
+    if play(edit world, order) is some(refusal) {
+      body += paragraph(title, world.transcript() + [refusal])
+      impossible_count += 1
+      continue
+    }
+
+    outcome = world.outcome()
+    known = groups.find_where(group => group.outcome == outcome)
+    if known is some(index) {
+      groups[index].titles.push(title)
+    } else {
+      groups.push(Group { outcome, titles: [title] })
+    }
+
+    if transcripts == "all" or (transcripts == "first" and known is none) {
+      body += paragraph(title, world.transcript() + world.ending())
+    }
+  }
+
+  for at, group in groups {
+    heading = "Outcome {at + 1}, from {group.titles.size.with_noun("schedule", "schedules")}"
+    body += paragraph(heading, group.outcome + group.titles)
+  }
+
+  Expected { body, outcome_count: groups.size, impossible_count }
+}
+
+// If the order is impossible, this says why.
+fn play(edit world: World, order: Order) -> Text? {
+  for at, id in order {
+    if world.wait_of(id) is some(wait) {
+      return "impossible: {step_names(order)[at]} can't run while s{id} {wait}"
+    }
+
+    world.step(id)
+  }
+
+  none
+}
+
+fn paragraph(heading: Str, lines: [Text]) -> Text { "{heading}\n  {lines.join("\n  ")}\n\n" }
