@@ -89,21 +89,91 @@ pub fn Store.is_changed_since(self, id: RowId, snapshot: Snapshot) -> Bool {
 
 // Returns the row as this session sees it.
 pub fn Store.read(self, session: SessionId, id: RowId, snapshot: Snapshot) -> Row? {
+  claim result == @visible(session, id, snapshot)
+
   if @drafts[session].holds.get(id) is some(:written(row)) { return row }
   @committed(id, snapshot)
 }
 
+// How the session holds the row, if it does.
+pub spec fn Store.hold(self, session: SessionId, id: RowId) -> Hold? {
+  if session < @drafts.size { @drafts[session].holds.get(id) } else { none }
+}
+
+// What a reader may see: its own write, or else what had been committed at the snapshot. A reader
+// that's none has no writes.
+pub spec fn Store.visible(self, reader: SessionId?, id: RowId, snapshot: Snapshot) -> Row? {
+  if reader is some(session) and @hold(session, id) is some(:written(row)) { return row }
+  @committed(id, snapshot)
+}
+
+// `rows` are the visible rows of a table and no others, once each and in the order of their keys.
+pub spec fn Store.shows(
+  self,
+  reader: SessionId?,
+  table_id: Size,
+  snapshot: Snapshot,
+  rows: [Row],
+) -> Bool {
+  opaque
+  any ids: List<RowId> { @shows_at(reader, table_id, snapshot, rows, ids) }
+}
+
+spec fn Store.shows_at(
+  self,
+  reader: SessionId?,
+  table_id: Size,
+  snapshot: Snapshot,
+  rows: [Row],
+  ids: [RowId],
+) -> Bool {
+  is_in_key_order(ids, table_id)
+    and rows == ids.filter_map(id => @visible(reader, id, snapshot))
+    and every id: RowId {
+      if id.table_id == table_id and @visible(reader, id, snapshot) is not none { ids.has(id) }
+    }
+}
+
+spec fn is_in_key_order(ids: [RowId], table_id: Size) -> Bool {
+  (every id in ids { id.table_id == table_id }) and every later in 0..ids.size {
+    every earlier in 0..later { ids[earlier].key < ids[later].key }
+  }
+}
+
+pub spec fn has_no_repeats<T: Exact>(items: [T]) -> Bool {
+  every later in 0..items.size {
+    every earlier in 0..later { items[earlier] != items[later] }
+  }
+}
+
 // Returns the rows that this session sees in a table, in the order of their keys.
 pub fn Store.scan(self, session: SessionId, table_id: Size, snapshot: Snapshot) -> List<Row> {
+  claim @shows(session, table_id, snapshot, result)
+
   inserted = @drafts[session].holds.keys().filter(id => not @versions.has(id))
-  in_key_order(@versions.keys() + inserted, table_id).filter_map(id => @read(session, id, snapshot))
+  ids = in_key_order(@versions.keys() + inserted, table_id)
+  rows = ids.filter_map(id => @read(session, id, snapshot))
+  prove @shows_at(session, table_id, snapshot, rows, ids)
+  rows
 }
 
 pub fn Store.committed_rows(self, table_id: Size) -> List<Row> {
-  in_key_order(@versions.keys(), table_id).filter_map(id => @committed(id, @now))
+  claim @shows(none, table_id, @now, result)
+
+  ids = in_key_order(@versions.keys(), table_id)
+  rows = ids.filter_map(id => @committed(id, @now))
+  prove @shows_at(none, table_id, @now, rows, ids)
+  rows
 }
 
 fn in_key_order(ids: [RowId], table_id: Size) -> List<RowId> {
+  proved require has_no_repeats(ids)
+
+  claim is_in_key_order(result, table_id)
+  claim every id in ids {
+    if id.table_id == table_id { result.has(id) }
+  }
+
   ids.filter(id => id.table_id == table_id).sorted_by(id => id.key)
 }
 
