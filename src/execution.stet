@@ -14,8 +14,8 @@ pub data View { session: SessionId, isolation: Isolation, snapshot: Snapshot }
 pub type Reply = rows(List<Row>) | inserted(Size) | updated(Size) | deleted(Size)
 
 pub type Execution {
-  query: Frozen<Query>,
-  view: View,
+  pub readonly query: Frozen<Query>,
+  pub readonly view: View,
   // The rows that matched in the snapshot, or that are to be inserted.
   targets: List<Row>,
   next: Size = 0,
@@ -30,11 +30,20 @@ pub fn Execution.new(
   store: Store,
   variables: Variables,
 ) -> Execution {
+  // A select, an update or a delete starts from the matching rows that its own session sees.
+  claim if succeeds and query.verb is not :insert(_) {
+    result.targets
+      == query.matching(store.scan(view.session, query.source.id, view.snapshot), variables)
+  }
+
+  claim if succeeds {
+    identical(result, Execution { query, view, targets: result.targets })
+  }
+
   targets = if query.verb is :insert(rows) {
-    rows.map(row => evaluate(row, Scope { variables }))
+    rows.map(row => Scope { variables }.values(row))
   } else {
-    store.scan(view.session, query.source.id, view.snapshot)
-      .filter(row => query.matches(row, variables))
+    query.matching(store.scan(view.session, query.source.id, view.snapshot), variables)
   }
 
   Execution { query, view, targets }
@@ -42,6 +51,17 @@ pub fn Execution.new(
 
 // Takes rows until all are done, or one has to be waited for.
 pub fn Execution.advance(edit self, edit store: Store, variables: Variables) -> Wait? {
+  claim @view == old @view and identical(@query, old @query)
+  claim store.differs_only_for(@view.session, old store)
+
+  // A plain select gets just what it saw, and neither waits nor changes anything.
+  claim if @query.verb is :select(select) and not select.is_locking and old @next == 0 {
+    succeeds
+      and result is none
+      and @taken == old @taken + old @targets
+      and identical(store, old store)
+  }
+
   while @targets.get(@next) is some(target) {
     id = RowId { table_id: @query.source.id, key: target[0] }
     if @query.verb is :select(select) and not select.is_locking {
@@ -94,6 +114,24 @@ fn Execution.take_row(
 ) -> Row? {
   proved require store.blocker(@view.session, id) is none
 
+  claim store.differs_only_for(@view.session, old store)
+
+  // What's taken is the session's own write, or else the newest committed version.
+  claim if succeeds and result is not none and @query.verb is not :insert(_) {
+    result == (old store).visible(@view.session, id, old store.now)
+  }
+
+  // The session then holds the row, and sees what it did to it.
+  claim if succeeds and result is not none {
+    match @query.verb {
+      :select(_) => store.hold(@view.session, id) is not none
+        and store.visible(@view.session, id, store.now) == result
+      :insert(_) => store.hold(@view.session, id) == :written(target)
+      :delete => store.hold(@view.session, id) == :written(none)
+      :update(_) => store.hold(@view.session, id) is some(:written(some(_)))
+    }
+  }
+
   session = @view.session
   newest = if @query.verb is :insert(_) { target } else { try store.read(session, id, store.now) }
   if not @query.matches(newest, variables) { return none }
@@ -116,30 +154,19 @@ fn Execution.take_row(
 pub fn Execution.finish(self, edit variables: Variables) -> Reply {
   require @next == @targets.size
 
+  claim if succeeds and @query.verb is :select(select) {
+    result is :rows(rows) and rows == @query.selected(select.output, @taken, old variables)
+  }
+
   match @query.verb {
     :insert(_) => :inserted(@taken.size)
     :update(_) => :updated(@taken.size)
     :delete => :deleted(@taken.size)
     :select(select) => {
-      rows = @selected(select.output, variables)
+      rows = @query.selected(select.output, @taken, variables)
       if not select.into.is_empty() and rows.size != 1 { fail Fault.not_one_row(rows.size) }
       for at, name in select.into { variables[name] = rows[0][at] }
       :rows(rows)
     }
   }
 }
-
-fn Execution.selected(self, output: Output, variables: Variables) -> List<Row> {
-  match output {
-    :each_row(values) => @taken.map(row => evaluate(values, @query.scope(row, variables)))
-    :totals(values) => [values.map(value => @total(value, variables))]
-  }
-}
-
-fn Execution.total(self, value: Expression, variables: Variables) -> Int {
-  var total: i128 = 0
-  for row in @taken { total += @query.scope(row, variables).value(value) }
-  Int.of(total) else fail Fault.out_of_range
-}
-
-fn evaluate(values: [Expression], scope: Scope) -> Row { values.map(value => scope.value(value)) }

@@ -56,6 +56,10 @@ pub fn Scope.value(self, expression: Expression) -> Int {
   }
 }
 
+pub fn Scope.values(self, expressions: [Expression]) -> List<Int> {
+  expressions.map(it => @value(it))
+}
+
 pub fn Scope.holds(self, condition: Condition) -> Bool {
   match condition {
     :compare(left, comparison, right) => comparison.holds(@value(left), @value(right))

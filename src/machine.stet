@@ -112,6 +112,15 @@ fn Machine.run(edit self, session: SessionId, edit runnable: Deque<SessionId>) {
 fn Machine.perform(edit self, session: SessionId, statement: Statement) -> Effect {
   require not @waits.by_waiter.has(session)
 
+  // A transaction's snapshot is taken by its first query, and lasts just until the transaction
+  // ends.
+  spec was = (old @sessions)[session].transaction
+  claim @sessions[session].transaction.first_snapshot == match statement.action {
+    :commit | :rollback => none
+    :query(_) if not was.has_failed => some(was.first_snapshot else old @store.now)
+    else => was.first_snapshot
+  }
+
   has_failed = @sessions[session].transaction.has_failed
   match statement.action {
     :commit if not has_failed => {
@@ -153,6 +162,22 @@ fn Machine.savepoint_depth(self, session: SessionId, name: Str) -> Size {
 }
 
 fn Machine.perform_query(edit self, session: SessionId, query: Frozen<Query>) -> Effect {
+  // A query finds its rows as its own session, at the snapshot that its session is due.
+  claim before Execution.new(_, view, store, _) {
+    view == (old self).due_view(session) and identical(store, old @store)
+  }
+
+  // A plain select's reply is made from what its session sees, and from nothing else in the store.
+  claim if succeeds
+      and query.verb is :select(select)
+      and not select.is_locking
+      and (old @sessions)[session].paused is none {
+    variables = (old @sessions)[session].variables
+    seen = (old @store).scan(session, query.source.id, (old self).due_view(session).snapshot)
+    result is :replied(:rows(rows), _)
+      and rows == query.selected(select.output, query.matching(seen, variables), variables)
+  }
+
   view = @view(session)
   edit progress = @sessions[session]
   var execution = progress.paused.take() else Execution.new(query, view, @store, progress.variables)
@@ -164,8 +189,20 @@ fn Machine.perform_query(edit self, session: SessionId, query: Frozen<Query>) ->
   :waits(wait)
 }
 
+// A query sees all that's committed, unless its transaction has one snapshot and has taken it.
+spec fn Machine.due_view(self, session: SessionId) -> View {
+  isolation = @script.sessions[session].isolation
+  if isolation is :transaction and @sessions[session].transaction.first_snapshot is some(snapshot) {
+    return View { session, isolation, snapshot }
+  }
+
+  View { session, isolation, snapshot: @store.now }
+}
+
 // Returns what a query that starts now would see.
 fn Machine.view(edit self, session: SessionId) -> View {
+  claim result == (old self).due_view(session)
+
   edit transaction = @sessions[session].transaction
   first = transaction.first_snapshot else @store.now
   transaction.first_snapshot = first

@@ -1,5 +1,7 @@
 // The statements that read or write rows.
 import ./expression { Condition, Expression, Scope, Variables }
+import ./fault { Fault }
+import ./store { Row }
 
 // The first column is the key.
 pub data Table { id: Size, name: Text, columns: List<Text> }
@@ -25,4 +27,22 @@ pub fn Query.scope(self, row: [Int], variables: Variables) -> Scope {
 
 pub fn Query.matches(self, row: [Int], variables: Variables) -> Bool {
   @scope(row, variables).holds(@filter)
+}
+
+pub fn Query.matching(self, rows: [Row], variables: Variables) -> List<Row> {
+  rows.filter(row => @matches(row, variables))
+}
+
+// Returns what a select makes of the rows that it got.
+pub fn Query.selected(self, output: Output, rows: [Row], variables: Variables) -> List<Row> {
+  match output {
+    :each_row(values) => rows.map(row => @scope(row, variables).values(values))
+    :totals(values) => [values.map(value => @total(value, rows, variables))]
+  }
+}
+
+fn Query.total(self, value: Expression, rows: [Row], variables: Variables) -> Int {
+  var total: i128 = 0
+  for row in rows { total += @scope(row, variables).value(value) }
+  Int.of(total) else fail Fault.out_of_range
 }

@@ -196,7 +196,7 @@ pub fn Store.blocker(self, session: SessionId, id: RowId) -> SessionId? {
 }
 
 // Nothing that's committed has changed, and nor has any other session's work.
-spec fn Store.differs_only_for(self, session: SessionId, before: Store) -> Bool {
+pub spec fn Store.differs_only_for(self, session: SessionId, before: Store) -> Bool {
   @now == before.now
     and identical(@versions, before.versions)
     and @drafts.size == before.drafts.size
