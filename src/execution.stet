@@ -53,9 +53,18 @@ pub fn Execution.new(
 pub fn Execution.advance(edit self, edit store: Store, variables: Variables) -> Wait? {
   claim @view == old @view and identical(@query, old @query)
   claim store.differs_only_for(@view.session, old store)
+  claim store.has_freed_nothing(@view.session, old store)
+
+  // It only waits for the row that it needs next, and for the other session that holds it.
+  claim if succeeds and result is some(wait) {
+    store.blocker(@view.session, wait.row) == wait.holder
+      and wait.row.table_id == @query.source.id
+      and @targets.get(@next)?.first() == wait.row.key
+      and not @query.is_plain_select()
+  }
 
   // A plain select gets just what it saw, and neither waits nor changes anything.
-  claim if @query.verb is :select(select) and not select.is_locking and old @next == 0 {
+  claim if @query.is_plain_select() and old @next == 0 {
     succeeds
       and result is none
       and @taken == old @taken + old @targets
@@ -115,6 +124,7 @@ fn Execution.take_row(
   proved require store.blocker(@view.session, id) is none
 
   claim store.differs_only_for(@view.session, old store)
+  claim store.has_freed_nothing(@view.session, old store)
 
   // What's taken is the session's own write, or else the newest committed version.
   claim if succeeds and result is not none and @query.verb is not :insert(_) {

@@ -4,8 +4,10 @@ import ./expression { Scope, Variables }
 import ./fault { Fault }
 import ./query { Query }
 import ./script { Block, Schedule, Script, Statement, StepId }
-import ./store { RowId, SessionId, Snapshot, Store }
+import ./store { RowId, SessionId, Snapshot, Store, has_no_repeats }
 import ./waits { Wait, Waits }
+
+part machine_terms
 
 pub type Effect =
   | replied(Reply, passed_over: List<RowId>)
@@ -42,6 +44,7 @@ pub type Machine {
   pub readonly events: List<Event> = [],
   sessions: List<Progress>,
 }
+  claim @sessions.size == @script.sessions.size and @sessions.size == @store.session_count()
 
 pub fn Machine.new(script: Script) -> Machine {
   // Every schedule starts from the setup rows, with no row held.
@@ -76,9 +79,19 @@ pub fn Machine.ready_sessions(self) -> List<SessionId> {
 // Runs the session's next step until it ends or blocks, and then does the same for the sessions
 // that it released. If the session is blocked already, this returns its wait.
 pub fn Machine.take_step(edit self, session: SessionId) -> Wait? {
+  proved require @is_at_rest()
+
   // A blocked session takes no step, and any other does.
   claim result == (old @waits.by_waiter).get(session)
   claim if result is not none { identical(self, old self) }
+  claim if result is none {
+    @schedule == old @schedule + [StepId { session, index: (old self).steps_started(session) }]
+  }
+
+  // Nobody else moves until released, and whoever is released has run by the time that this
+  // returns.
+  claim @has_moved_only_released(session, old self)
+  claim @is_at_rest()
 
   if @waits.by_waiter.get(session) is some(wait) { return wait }
   step = StepId { session, index: @sessions[session].steps_started }
@@ -88,29 +101,108 @@ pub fn Machine.take_step(edit self, session: SessionId) -> Wait? {
 
   var runnable = Deque<SessionId>()
   runnable.push_back(session)
-  while runnable.pop_front() is some(next) { @run(next, edit runnable) }
+  while runnable.pop_front() is some(next) {
+    invariant @is_consistent() and @has_moved_only_released(session, old self)
+    invariant every other in 0..@sessions.size {
+      not @can_go_on(other) or runnable.items().has(other)
+    }
+
+    invariant every other in runnable {
+      other < @sessions.size and (other == session or @may_have_released(other, old self))
+    }
+
+    @run(next, edit runnable)
+  }
+
   none
 }
 
+// Runs a session until its step ends or it has to wait, and queues the sessions that it releases.
 fn Machine.run(edit self, session: SessionId, edit runnable: Deque<SessionId>) {
-  step = StepId { session, index: @sessions[session].steps_started - 1 }
-  while @sessions[session].todo.pop() is some(statement) {
-    is_resumed = @sessions[session].paused is not none
-    effect = @perform(session, statement) catch fault { @fail_with(session, fault) }
-    @events.push(Event { step, statement, is_resumed, effect })
-    if effect is :waits(_) {
-      @sessions[session].todo.push(statement)
-      return
-    }
+  proved require session < @sessions.size and @is_consistent()
 
-    for waiter in @waits.release(wait => @store.holder(wait.row) != wait.holder) {
-      runnable.push_back(waiter)
-    }
+  claim @is_consistent() and not @can_go_on(session)
+  claim @has_run_only(session, old self)
+  claim @has_queued_released(session, old self, (old runnable).items(), runnable.items())
+
+  while not @sessions[session].todo.is_empty() and not @waits.by_waiter.has(session) {
+    invariant @is_consistent() and @has_run_only(session, old self)
+    invariant @has_queued_released(session, old self, (old runnable).items(), runnable.items())
+
+    released = @run_statement(session)
+    enqueue(edit runnable, released)
   }
+}
+
+fn enqueue(edit queue: Deque<SessionId>, sessions: [SessionId]) {
+  claim queue.items() == (old queue).items() + sessions
+
+  for session in sessions { queue.push_back(session) }
+}
+
+// Gives the session's next statement a turn, and returns the sessions that it released.
+fn Machine.run_statement(edit self, session: SessionId) -> List<SessionId> {
+  // A blocked session never runs a statement.
+  proved require not @waits.by_waiter.has(session)
+  proved require session < @sessions.size and @is_consistent()
+
+  claim @is_consistent() and @leaves_others(session, old self)
+  claim @events.last() is some(event)
+    and event.step.session == session
+    and identical(@events, old @events + [event])
+
+  // A wait ends just when its holder lets go of the row, and those sessions are the ones returned.
+  claim every waiter, wait in old @waits.by_waiter {
+    is_freed = @store.hold(wait.holder, wait.row) is none
+    result.has(waiter) == is_freed
+      and @waits.by_waiter.get(waiter) == if is_freed { none } else { wait }
+  }
+
+  claim has_no_repeats(result)
+  claim every waiter in result {
+    (old @waits.by_waiter).get(waiter)?.holder == session
+      and @events[@events.size - 1].effect.can_free_rows()
+  }
+
+  claim every waiter, _ in @waits.by_waiter {
+    waiter == session or (old @waits.by_waiter).has(waiter)
+  }
+
+  step = StepId { session, index: @sessions[session].steps_started - 1 }
+  statement = @sessions[session].todo.pop() else panic("the step has a statement left")
+  is_resumed = @sessions[session].paused is not none
+  effect = @perform(session, statement) catch fault { @fail_with(session, fault) }
+  @events.push(Event { step, statement, is_resumed, effect })
+  if effect is :waits(_) {
+    @sessions[session].todo.push(statement)
+    return []
+  }
+
+  @waits.release(wait => @store.holder(wait.row) != wait.holder)
 }
 
 fn Machine.perform(edit self, session: SessionId, statement: Statement) -> Effect {
   require not @waits.by_waiter.has(session)
+  proved require session < @sessions.size and @sessions[session].may_run(session, statement)
+
+  claim @leaves_others(session, old self) and identical(@events, old @events)
+  claim every other: SessionId {
+    @waits.by_waiter.get(other)
+      == if other == session and succeeds and result is :waits(wait) {
+        some(wait)
+      } else {
+        (old @waits.by_waiter).get(other)
+      }
+  }
+
+  claim if succeeds and result is :waits(wait) {
+    @store.hold(wait.holder, wait.row) is not none
+      and @sessions[session].may_run(session, statement)
+  } else {
+    @sessions[session].paused is none
+  }
+
+  claim if succeeds and not result.can_free_rows() { @store.has_freed_nothing(session, old @store) }
 
   // A transaction's snapshot is taken by its first query, and lasts just until the transaction
   // ends.
@@ -162,16 +254,15 @@ fn Machine.savepoint_depth(self, session: SessionId, name: Str) -> Size {
 }
 
 fn Machine.perform_query(edit self, session: SessionId, query: Frozen<Query>) -> Effect {
+  proved require session < @sessions.size and @sessions[session].may_run_query(session, query)
+
   // A query finds its rows as its own session, at the snapshot that its session is due.
   claim before Execution.new(_, view, store, _) {
     view == (old self).due_view(session) and identical(store, old @store)
   }
 
   // A plain select's reply is made from what its session sees, and from nothing else in the store.
-  claim if succeeds
-      and query.verb is :select(select)
-      and not select.is_locking
-      and (old @sessions)[session].paused is none {
+  claim if succeeds and query.verb is :select(select) and not select.is_locking {
     variables = (old @sessions)[session].variables
     seen = (old @store).scan(session, query.source.id, (old self).due_view(session).snapshot)
     result is :replied(:rows(rows), _)

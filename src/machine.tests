@@ -155,3 +155,11 @@ test "a branch on a variable that was never set is a fault, and takes neither si
   _ = machine.play(0)
   expect machine.play(0) == [(0, :failed(:no_value("@n"), []))]
 }
+
+test "a released session waits again if the holder takes the row back in the same step" {
+  write = "update t set n = 0 where id = 1"
+  script = script_of("statement", ["{write} | commit; {write}", "{write}; commit"])
+  var machine = Machine.new(script)
+  for session in [0, 1] { _ = machine.play(session) }
+  expect machine.play(0) == [(0, :committed), (0, updated), (1, waits_for(0, 1))]
+}

@@ -21,6 +21,10 @@ pub type Output = each_row(List<Expression>) | totals(List<Expression>)
 
 pub data Assignment { column: Size, value: Expression }
 
+pub spec fn Query.is_plain_select(self) -> Bool {
+  @verb is :select(select) and not select.is_locking
+}
+
 pub fn Query.scope(self, row: [Int], variables: Variables) -> Scope {
   Scope { variables, columns: @source.columns, row }
 }

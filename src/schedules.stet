@@ -47,5 +47,7 @@ fn run_choices(script: Script, edit choices: List<List<SessionId>>) -> Machine {
 }
 
 fn take_turn(edit machine: Machine, turn: [SessionId]) {
+  proved require machine.is_at_rest()
+
   if machine.take_step(turn[turn.size - 1]) is not none { panic("a ready session isn't blocked") }
 }

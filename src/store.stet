@@ -195,6 +195,19 @@ pub fn Store.blocker(self, session: SessionId, id: RowId) -> SessionId? {
   if holder == session { none } else { holder }
 }
 
+pub spec fn Store.session_count(self) -> Int { @drafts.size }
+
+// The session has the same writes, locks and savepoints.
+pub spec fn Store.has_same_work(self, session: SessionId, before: Store) -> Bool {
+  identical(@drafts.get(session), before.drafts.get(session))
+}
+
+pub spec fn Store.has_freed_nothing(self, session: SessionId, before: Store) -> Bool {
+  every id: RowId {
+    before.hold(session, id) is none or @hold(session, id) is not none
+  }
+}
+
 // Nothing that's committed has changed, and nor has any other session's work.
 pub spec fn Store.differs_only_for(self, session: SessionId, before: Store) -> Bool {
   @now == before.now

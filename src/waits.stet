@@ -1,5 +1,5 @@
 // Who waits for whom. Locks are exclusive, so a session waits for at most one other.
-import ./store { RowId, SessionId }
+import ./store { RowId, SessionId, has_no_repeats }
 
 pub data Wait { holder: SessionId, row: RowId }
 
@@ -20,6 +20,8 @@ pub type Waits {
   }
 
 pub fn Waits.new(session_count: Size) -> Waits {
+  claim result.by_waiter.is_empty()
+
   spec ranks = range_list(0, session_count).map(_ => Rank { value: 0 })
   Waits { by_waiter: Map(), session_count, ranks: proof_only(ranks) }
 }
@@ -96,6 +98,17 @@ pub fn Waits.release(edit self, is_over: pure fn(Wait) -> Bool) -> List<SessionI
   claim every waiter, wait in old @by_waiter {
     @by_waiter.get(waiter) == if is_over(wait) { none } else { wait }
   }
+
+  claim every waiter, _ in @by_waiter { (old @by_waiter).has(waiter) }
+
+  // It returns just the sessions whose waits are over, once each, in the order that they were kept.
+  claim every session: SessionId {
+    result.has(session) == ((old @by_waiter).get(session) is some(wait) and is_over(wait))
+  }
+
+  claim has_no_repeats(result)
+  claim result
+    == (old @by_waiter).entry_list().filter(entry => is_over(entry.value)).map(entry => entry.key)
 
   released = @by_waiter.filter_map((waiter, wait) => if is_over(wait) { waiter } else { none })
   @by_waiter.retain((_, wait) => not is_over(wait))

@@ -1,0 +1,104 @@
+// The terms that a machine's claims use. None of this runs.
+part of machine
+
+// This holds between steps: each session has either finished its step or is blocked.
+pub spec fn Machine.is_at_rest(self) -> Bool {
+  @is_consistent() and every session in 0..@sessions.size { not @can_go_on(session) }
+}
+
+spec fn Machine.can_go_on(self, session: SessionId) -> Bool {
+  @sessions.get(session) is some(progress)
+    and not progress.todo.is_empty()
+    and not @waits.by_waiter.has(session)
+}
+
+// Any other session is where it was, with the same wait and no new event, unless it was released.
+pub spec fn Machine.has_moved_only_released(self, session: SessionId, before: Machine) -> Bool {
+  @extends_events(before) and every other in 0..@sessions.size {
+    other == session
+      or @may_have_released(other, before)
+      or (@has_not_moved(other, before)
+        and @waits.by_waiter.get(other) == before.waits.by_waiter.get(other)
+        and every at in before.events.size..@events.size { @events[at].step.session != other })
+  }
+}
+
+// The session that this one was waiting for has since committed, rolled back or failed.
+spec fn Machine.may_have_released(self, waiter: SessionId, before: Machine) -> Bool {
+  wait = before.waits.by_waiter.get(waiter) else return false
+  any at in before.events.size..@events.size {
+    @events[at].step.session == wait.holder and @events[at].effect.can_free_rows()
+  }
+}
+
+spec fn Machine.extends_events(self, before: Machine) -> Bool {
+  before.events.size <= @events.size
+    and every at, event in before.events { identical(@events[at], event) }
+}
+
+spec fn Machine.has_run_only(self, session: SessionId, before: Machine) -> Bool {
+  @leaves_others(session, before)
+    and @extends_events(before)
+    and every at in before.events.size..@events.size { @events[at].step.session == session }
+}
+
+// The queue has gained just the other sessions whose waits have ended.
+spec fn Machine.has_queued_released(
+  self,
+  session: SessionId,
+  before: Machine,
+  was: [SessionId],
+  queue: [SessionId],
+) -> Bool {
+  (every other in was { queue.has(other) })
+    and (every other in queue { was.has(other) or @may_have_released(other, before) })
+    and every other: SessionId {
+      other == session
+        or @waits.by_waiter.get(other) == before.waits.by_waiter.get(other)
+        or (queue.has(other) and @may_have_released(other, before))
+    }
+}
+
+// This holds between statements: each wait is for a row's real holder, and a statement that had to
+// wait is the next that its session will run.
+pub spec fn Machine.is_consistent(self) -> Bool {
+  (every waiter, wait in @waits.by_waiter {
+    waiter < @sessions.size and @store.hold(wait.holder, wait.row) is not none
+  })
+    and every session, progress in @sessions {
+      progress.paused is none
+        or (progress.todo.last() is some(statement) and progress.may_run(session, statement))
+    }
+}
+
+// Any query that's paused is this session's own, and is the one in this statement.
+spec fn Progress.may_run(self, session: SessionId, statement: Statement) -> Bool {
+  @paused is none
+    or (statement.action is :query(query)
+      and @may_run_query(session, query)
+      and not @transaction.has_failed)
+}
+
+spec fn Progress.may_run_query(self, session: SessionId, query: Frozen<Query>) -> Bool {
+  execution = @paused else return true
+  execution.view.session == session
+    and identical(execution.query, query)
+    and not query.is_plain_select()
+}
+
+spec fn Machine.leaves_others(self, session: SessionId, before: Machine) -> Bool {
+  identical(@script, before.script)
+    and @schedule == before.schedule
+    and every other in 0..@sessions.size { other == session or @has_not_moved(other, before) }
+}
+
+// The session is at the same place, with the same variables, snapshot, writes, locks and
+// savepoints.
+pub spec fn Machine.has_not_moved(self, session: SessionId, before: Machine) -> Bool {
+  identical(@sessions.get(session), before.sessions.get(session))
+    and @store.has_same_work(session, before.store)
+}
+
+pub spec fn Effect.can_free_rows(self) -> Bool {
+  self is :committed | :rolled_back(_) | :rolled_back_to(_, _) | :failed(_, _)
+}
