@@ -30,6 +30,8 @@ pub fn Execution.new(
   store: Store,
   variables: Variables,
 ) -> Execution {
+  claim never fails Fault.deadlock(_)
+
   // A select, an update or a delete starts from the matching rows that its own session sees.
   claim if succeeds and query.verb is not :insert(_) {
     result.targets
@@ -51,6 +53,7 @@ pub fn Execution.new(
 
 // Takes rows until all are done, or one has to be waited for.
 pub fn Execution.advance(edit self, edit store: Store, variables: Variables) -> Wait? {
+  claim never fails Fault.deadlock(_)
   claim @view == old @view and identical(@query, old @query)
   claim store.differs_only_for(@view.session, old store)
   claim store.has_freed_nothing(@view.session, old store)
@@ -123,6 +126,7 @@ fn Execution.take_row(
 ) -> Row? {
   proved require store.blocker(@view.session, id) is none
 
+  claim never fails Fault.deadlock(_)
   claim store.differs_only_for(@view.session, old store)
   claim store.has_freed_nothing(@view.session, old store)
 
@@ -164,6 +168,7 @@ fn Execution.take_row(
 pub fn Execution.finish(self, edit variables: Variables) -> Reply {
   require @next == @targets.size
 
+  claim never fails Fault.deadlock(_)
   claim if succeeds and @query.verb is :select(select) {
     result is :rows(rows) and rows == @query.selected(select.output, @taken, old variables)
   }

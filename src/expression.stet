@@ -44,6 +44,8 @@ pub data Scope {
 }
 
 pub fn Scope.value(self, expression: Expression) -> Int {
+  claim never fails Fault.deadlock(_)
+
   match expression {
     :literal(number) => number
     :column(name) => @row[@columns.find(name) else panic("the parser checks each column")]
@@ -57,10 +59,14 @@ pub fn Scope.value(self, expression: Expression) -> Int {
 }
 
 pub fn Scope.values(self, expressions: [Expression]) -> List<Int> {
+  claim never fails Fault.deadlock(_)
+
   expressions.map(it => @value(it))
 }
 
 pub fn Scope.holds(self, condition: Condition) -> Bool {
+  claim never fails Fault.deadlock(_)
+
   match condition {
     :compare(left, comparison, right) => comparison.holds(@value(left), @value(right))
     :all_of(parts) => parts.all(part => @holds(part))

@@ -168,10 +168,29 @@ fn Machine.run_statement(edit self, session: SessionId) -> List<SessionId> {
     waiter == session or (old @waits.by_waiter).has(waiter)
   }
 
+  // A deadlock aborts the session that would close the circle, and the others keep their work.
+  claim if @events[@events.size - 1].effect is :failed(:deadlock(circle), _) {
+    (old self).leads_back_to(session, circle)
+      and @is_aborted(session)
+      and @store.differs_only_for(session, old @store)
+  }
+
+  // The circle is then broken, since the member that waited for the victim is released.
+  claim if @events[@events.size - 1].effect is :failed(:deadlock(circle), _) {
+    circle.size >= 2 and result.has(circle[circle.size - 2]) and not @waits.by_waiter.has(session)
+  }
+
   step = StepId { session, index: @sessions[session].steps_started - 1 }
   statement = @sessions[session].todo.pop() else panic("the step has a statement left")
   is_resumed = @sessions[session].paused is not none
   effect = @perform(session, statement) catch fault { @fail_with(session, fault) }
+  prove if effect is :failed(:deadlock(circle), _) {
+    (old self).leads_back_to(session, circle)
+      and (old @waits.by_waiter).get(circle[circle.size - 2]) is some(wait)
+      and wait.holder == session
+      and @store.hold(session, wait.row) is none
+  }
+
   @events.push(Event { step, statement, is_resumed, effect })
   if effect is :waits(_) {
     @sessions[session].todo.push(statement)
@@ -203,6 +222,9 @@ fn Machine.perform(edit self, session: SessionId, statement: Statement) -> Effec
   }
 
   claim if succeeds and not result.can_free_rows() { @store.has_freed_nothing(session, old @store) }
+
+  claim if succeeds { result is not :failed(_, _) }
+  claim if fails Fault.deadlock(circle) { (old self).leads_back_to(session, circle) }
 
   // A transaction's snapshot is taken by its first query, and lasts just until the transaction
   // ends.
@@ -269,6 +291,12 @@ fn Machine.perform_query(edit self, session: SessionId, query: Frozen<Query>) ->
       and rows == query.selected(select.output, query.matching(seen, variables), variables)
   }
 
+  // It's only a deadlock if the query needs a row whose holder's waits lead back to this session.
+  claim if fails Fault.deadlock(circle) {
+    (old self).leads_back_to(session, circle)
+      and any Execution.advance(_, _, _) returned needed { needed?.holder == circle[0] }
+  }
+
   view = @view(session)
   edit progress = @sessions[session]
   var execution = progress.paused.take() else Execution.new(query, view, @store, progress.variables)
@@ -309,6 +337,10 @@ fn Machine.view(edit self, session: SessionId) -> View {
 // A fault undoes the work since the latest savepoint, and a deadlock undoes all of it. The rows are
 // freed at once, but the transaction stays failed until the session ends it or goes back.
 fn Machine.fail_with(edit self, session: SessionId, fault: Fault) -> Effect {
+  claim result is :failed(reported, _) and reported == fault
+  claim @store.differs_only_for(session, old @store)
+  claim if fault is :deadlock(_) { @is_aborted(session) }
+
   @sessions[session].transaction.has_failed = true
   savepoints = @store.savepoint_count(session)
   if savepoints == 0 or fault is :deadlock(_) { return :failed(fault, @store.roll_back(session)) }

@@ -102,3 +102,15 @@ pub spec fn Machine.has_not_moved(self, session: SessionId, before: Machine) -> 
 pub spec fn Effect.can_free_rows(self) -> Bool {
   self is :committed | :rolled_back(_) | :rolled_back_to(_, _) | :failed(_, _)
 }
+
+// Each member waits for the next, from some other session round to this one.
+spec fn Machine.leads_back_to(self, session: SessionId, circle: [SessionId]) -> Bool {
+  circle.size >= 2 and @waits.is_chain(circle) and circle[circle.size - 1] == session
+}
+
+// The transaction has failed, and has no write, lock or savepoint left.
+spec fn Machine.is_aborted(self, session: SessionId) -> Bool {
+  @sessions[session].transaction.has_failed
+    and @store.savepoint_count(session) == 0
+    and every id: RowId { @store.hold(session, id) is none }
+}

@@ -34,11 +34,15 @@ pub fn Query.matches(self, row: [Int], variables: Variables) -> Bool {
 }
 
 pub fn Query.matching(self, rows: [Row], variables: Variables) -> List<Row> {
+  claim never fails Fault.deadlock(_)
+
   rows.filter(row => @matches(row, variables))
 }
 
 // Returns what a select makes of the rows that it got.
 pub fn Query.selected(self, output: Output, rows: [Row], variables: Variables) -> List<Row> {
+  claim never fails Fault.deadlock(_)
+
   match output {
     :each_row(values) => rows.map(row => @scope(row, variables).values(values))
     :totals(values) => [values.map(value => @total(value, rows, variables))]

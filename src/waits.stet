@@ -31,7 +31,7 @@ spec fn Waits.is_waiting_for(self, waiter: SessionId, holder: SessionId) -> Bool
 }
 
 // Each of these sessions waits for the next.
-spec fn Waits.is_chain(self, sessions: [SessionId]) -> Bool {
+pub spec fn Waits.is_chain(self, sessions: [SessionId]) -> Bool {
   sessions.size > 0
     and every at in 1..sessions.size { @is_waiting_for(sessions[at - 1], sessions[at]) }
 }
