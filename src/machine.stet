@@ -54,6 +54,13 @@ pub fn Machine.new(script: Script) -> Machine {
 
   claim every id: RowId { result.store.holder(id) is none }
 
+  // Nothing has happened yet, so nobody waits, or has a variable or a snapshot.
+  claim result.schedule.is_empty()
+    and result.events.is_empty()
+    and result.waits.by_waiter.is_empty()
+  claim every progress in result.sessions { identical(progress, Progress {}) }
+  claim result.is_at_rest()
+
   count = script.sessions.size
   Machine {
     script,

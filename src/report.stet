@@ -1,7 +1,7 @@
 // Runs a script, and writes its report: the transcripts as they come, and then the outcomes.
 import ./machine { Machine }
 import ./outcome { Outcome, outcome_of }
-import ./schedules { Limit, Refusal, enumerate, run_listed }
+import ./schedules { Limit, Refusal, enumerate, has_run_from_setup, run_listed }
 import ./script { Schedule, Script }
 import ./transcript
 import ./wording
@@ -24,6 +24,10 @@ pub fn write_report<E>(
   transcripts: Transcripts,
   write: fn([u8]) fails E,
 ) -> Report {
+  // Every schedule that's reported, whether listed or enumerated, started from the setup rows.
+  claim before Report.add(_, machine) { has_run_from_setup(script, machine) }
+  claim before Report.add_impossible(_, machine, _, _) { has_run_from_setup(script, machine) }
+
   var report = Report { transcripts }, is_complete = true
   match plan {
     :listed => for schedule in script.schedules {
