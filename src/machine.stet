@@ -46,6 +46,9 @@ pub type Machine {
 }
   claim @sessions.size == @script.sessions.size and @sessions.size == @store.session_count()
 
+  // No snapshot lies in the future, where a commit could still change what it shows.
+  claim every progress in @sessions { (progress.transaction.first_snapshot else 0) <= @store.now }
+
 pub fn Machine.new(script: Script) -> Machine {
   // Every schedule starts from the setup rows, with no row held.
   claim every id: RowId {
@@ -74,6 +77,15 @@ pub fn Machine.steps_started(self, session: SessionId) -> Size { @sessions[sessi
 
 // Returns the sessions that have a step left and aren't blocked.
 pub fn Machine.ready_sessions(self) -> List<SessionId> {
+  claim every session: SessionId {
+    result.has(session)
+      == (session < @sessions.size
+        and @steps_started(session) < @script.sessions[session].steps.size
+        and not @waits.by_waiter.has(session))
+  }
+
+  claim has_no_repeats(result)
+
   var ready = List<SessionId>()
   for session, progress in @sessions {
     has_step = progress.steps_started < @script.sessions[session].steps.size
@@ -233,6 +245,25 @@ fn Machine.perform(edit self, session: SessionId, statement: Statement) -> Effec
   claim if succeeds { result is not :failed(_, _) }
   claim if fails Fault.deadlock(circle) { (old self).leads_back_to(session, circle) }
 
+  // Only a commit publishes anything, and then just its own writes, unless it comes after a fault.
+  claim if statement.action is :commit and not (old @sessions)[session].transaction.has_failed {
+    every id: RowId {
+      @store.committed(id, @store.now) == (old @store).visible(session, id, old @store.now)
+    }
+  } else {
+    @store.differs_only_for(session, old @store)
+  }
+
+  claim if statement.action is :commit | :rollback { @has_no_work(session) }
+  claim if statement.action is :rollback_to(name)
+      and (old @store).savepoint_depth(session, name) is some(depth) {
+    succeeds and @store.is_back_at(session, depth, old @store)
+  }
+
+  claim if succeeds and result is :rolled_back(lost) | :rolled_back_to(_, lost) {
+    @store.has_lost(session, lost, old @store)
+  }
+
   // A transaction's snapshot is taken by its first query, and lasts just until the transaction
   // ends.
   spec was = (old @sessions)[session].transaction
@@ -240,6 +271,12 @@ fn Machine.perform(edit self, session: SessionId, statement: Statement) -> Effec
     :commit | :rollback => none
     :query(_) if not was.has_failed => some(was.first_snapshot else old @store.now)
     else => was.first_snapshot
+  }
+
+  // A failed transaction does nothing more until it ends, or goes back to a savepoint that it has.
+  claim if was.has_failed
+      and (fails or statement.action is not :commit | :rollback | :rollback_to(_)) {
+    @sessions[session].transaction.has_failed and identical(@store, old @store)
   }
 
   has_failed = @sessions[session].transaction.has_failed
@@ -344,9 +381,16 @@ fn Machine.view(edit self, session: SessionId) -> View {
 // A fault undoes the work since the latest savepoint, and a deadlock undoes all of it. The rows are
 // freed at once, but the transaction stays failed until the session ends it or goes back.
 fn Machine.fail_with(edit self, session: SessionId, fault: Fault) -> Effect {
-  claim result is :failed(reported, _) and reported == fault
+  claim result is :failed(reported, lost)
+    and reported == fault
+    and @store.has_lost(session, lost, old @store)
   claim @store.differs_only_for(session, old @store)
-  claim if fault is :deadlock(_) { @is_aborted(session) }
+  spec count = (old @store).savepoint_count(session)
+  claim if fault is :deadlock(_) or count == 0 {
+    @is_aborted(session)
+  } else {
+    @store.is_back_at(session, count - 1, old @store)
+  }
 
   @sessions[session].transaction.has_failed = true
   savepoints = @store.savepoint_count(session)

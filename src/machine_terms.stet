@@ -108,9 +108,11 @@ spec fn Machine.leads_back_to(self, session: SessionId, circle: [SessionId]) -> 
   circle.size >= 2 and @waits.is_chain(circle) and circle[circle.size - 1] == session
 }
 
-// The transaction has failed, and has no write, lock or savepoint left.
 spec fn Machine.is_aborted(self, session: SessionId) -> Bool {
-  @sessions[session].transaction.has_failed
-    and @store.savepoint_count(session) == 0
-    and every id: RowId { @store.hold(session, id) is none }
+  @sessions[session].transaction.has_failed and @has_no_work(session)
+}
+
+// The session has no write, lock or savepoint.
+spec fn Machine.has_no_work(self, session: SessionId) -> Bool {
+  @store.savepoint_count(session) == 0 and every id: RowId { @store.hold(session, id) is none }
 }

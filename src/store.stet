@@ -183,7 +183,11 @@ pub fn Store.holder(self, id: RowId) -> SessionId? {
   @drafts.find_where(draft => draft.holds.has(id))
 }
 
-pub fn Store.held_by(self, session: SessionId) -> List<RowId> { @drafts[session].holds.keys() }
+pub fn Store.held_by(self, session: SessionId) -> List<RowId> {
+  claim every id: RowId { result.has(id) == (@holder(id) == session) }
+
+  @drafts[session].holds.keys()
+}
 
 // Returns the other session that holds this row, if there is one.
 pub fn Store.blocker(self, session: SessionId, id: RowId) -> SessionId? {
@@ -281,6 +285,8 @@ pub fn Store.commit(edit self, session: SessionId) {
 pub fn Store.roll_back(edit self, session: SessionId) -> List<RowId> {
   claim @differs_only_for(session, old self)
 
+  claim @has_lost(session, result, old self)
+
   // The session is left with only what's committed.
   claim every id: RowId, snapshot: Snapshot {
     @read(session, id, snapshot) == (old self).committed(id, snapshot)
@@ -290,6 +296,14 @@ pub fn Store.roll_back(edit self, session: SessionId) -> List<RowId> {
 
   draft = replace(edit @drafts[session], Draft {})
   lost_writes(draft.holds, Map())
+}
+
+// `ids` are just the rows for which the session had a write that it no longer has.
+pub spec fn Store.has_lost(self, session: SessionId, ids: [RowId], before: Store) -> Bool {
+  every id: RowId {
+    was = before.hold(session, id)
+    ids.has(id) == (was is some(:written(_)) and @hold(session, id) != was)
+  }
 }
 
 fn lost_writes(before: Holds, after: Holds) -> List<RowId> {
@@ -303,6 +317,10 @@ fn lost_writes(before: Holds, after: Holds) -> List<RowId> {
 pub fn Store.set_savepoint(edit self, session: SessionId, name: Str) {
   claim @differs_only_for(session, old self)
   claim identical(@drafts[session].holds, (old @drafts)[session].holds)
+  claim identical(
+    @drafts[session].savepoints,
+    (old @drafts)[session].savepoints + [Savepoint { name, holds: @drafts[session].holds }],
+  )
 
   edit draft = @drafts[session]
   draft.savepoints.push(Savepoint { name, holds: draft.holds })
@@ -310,6 +328,11 @@ pub fn Store.set_savepoint(edit self, session: SessionId, name: Str) {
 
 // A savepoint's depth is the number of older ones. A name that's used twice means the newer one.
 pub fn Store.savepoint_depth(self, session: SessionId, name: Str) -> Size? {
+  claim if result is some(depth) { @drafts[session].savepoints[depth].name == name }
+  claim every at, savepoint in @drafts[session].savepoints {
+    if savepoint.name == name { result is some(depth) and at <= depth }
+  }
+
   @drafts[session].savepoints.find_last_where(savepoint => savepoint.name == name)
 }
 
@@ -323,10 +346,19 @@ pub fn Store.release_savepoint(edit self, session: SessionId, depth: Size) {
   @drafts[session].savepoints.truncate(depth)
 }
 
+// The session has the writes and locks that it had at this savepoint, and no later savepoint.
+pub spec fn Store.is_back_at(self, session: SessionId, depth: Int, before: Store) -> Bool {
+  @drafts.get(session) is some(draft)
+    and before.drafts.get(session) is some(was)
+    and was.savepoints.get(depth) is some(savepoint)
+    and identical(draft.holds, savepoint.holds)
+    and identical(draft.savepoints, was.savepoints[..depth + 1])
+}
+
 // Goes back to a savepoint, which stays set. Returns the rows whose writes were undone.
 pub fn Store.roll_back_to(edit self, session: SessionId, depth: Size) -> List<RowId> {
   claim @differs_only_for(session, old self)
-  claim identical(@drafts[session].holds, (old @drafts)[session].savepoints[depth].holds)
+  claim @is_back_at(session, depth, old self) and @has_lost(session, result, old self)
 
   edit draft = @drafts[session]
   draft.savepoints.truncate(depth + 1)
