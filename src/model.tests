@@ -164,7 +164,7 @@ fn World.perform(edit self, id: Size, op: Op) -> Answer {
     }
     :if_small(value, if_true, if_false) => {
       is_small = client.value(value) < 3
-      client.ops.insert(0, if is_small { if_true } else { if_false })
+      client.ops = (if is_small { if_true } else { if_false }) + client.ops
       Answer { text: "{is_small}" }
     }
     :back_to(name) => {

@@ -46,18 +46,22 @@ pub type Op =
   | back_to(Int)
   | release(Int)
   | if_failed(Op)
-  | if_small(Value, if_true: Op, if_false: Op)
+  | if_small(Value, if_true: List<Op>, if_false: List<Op>)
 
 pub data Plan { has_one_snapshot: Bool, steps: List<List<Op>> }
 
 pub fn random_plan(edit rng: random.Rng, step_count: Size) -> Plan {
   var author = Author { rng: random.new(rng.below(1 << 62)) }
-  steps = List.filled_by(step_count, _ => List.filled_by(1 + rng.below(2), _ => author.op()))
+  steps = List.filled_by(step_count, _ => author.block())
   Plan { has_one_snapshot: rng.chance(0.5), steps }
 }
 
 // Writes one session. It only uses the variables that an earlier select has named.
 type Author { rng: random.Rng, named: List<Variable> = [] }
+
+fn Author.block(edit self) -> List<Op> {
+  if @rng.chance(0.5) { [@op()] } else { [@op(), @op()] }
+}
 
 fn Author.op(edit self) -> Op {
   match @rng.below(24) {
@@ -72,7 +76,7 @@ fn Author.op(edit self) -> Op {
     20 => :back_to(@rng.below(2))
     21 => :release(@rng.below(2))
     22 => :if_failed(if @rng.chance(0.5) { :rollback } else { :back_to(0) })
-    else => :if_small(@value(), @op(), @op())
+    else => :if_small(@value(), @block(), @block())
   }
 }
 
@@ -129,9 +133,7 @@ pub fn script_text(plans: [Plan]) -> Text {
   var text = "{setup}"
   for id, plan in plans {
     text += "session s{id} snapshot per {if plan.has_one_snapshot { "transaction" } else { "statement" }} \{\n"
-    for at, step in plan.steps {
-      text += "s{id}_{at}: {step.map(op => op.text()).join("; ")}\n"
-    }
+    for at, step in plan.steps { text += "s{id}_{at}: {block_text(step)}\n" }
 
     text += "}\n"
   }
@@ -171,6 +173,8 @@ fn Change.text(self) -> Text {
   }
 }
 
+fn block_text(ops: [Op]) -> Text { ops.map(op => op.text()).join("; ") }
+
 pub fn Op.text(self) -> Text {
   match self {
     :select(
@@ -188,6 +192,6 @@ pub fn Op.text(self) -> Text {
     :release(name) => "release p{name}"
     :if_failed(op) => "if failed \{ {op.text()} }"
     :if_small(value, if_true, if_false) =>
-      "if {value.text()} < 3 \{ {if_true.text()} } else \{ {if_false.text()} }"
+      "if {value.text()} < 3 \{ {block_text(if_true)} } else \{ {block_text(if_false)} }"
   }
 }

@@ -31,7 +31,7 @@ test "any schedule's transcript agrees with the plain model" (seed: Int) {
 test "the comparison reaches the rare cases" {
   set_time_limit(120s)
   var lines = List<Text>()
-  for seed in 0..2000 { lines.append(compare_with_model(seed)) }
+  for seed in 0..10_000 { lines.append(compare_with_model(seed)) }
   for rare in ["deadlock", "write conflict", "duplicate key", "passes over", "back at p1; loses"] {
     expect lines.count(line => line.contains(rare)) >= 10
   }
