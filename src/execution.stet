@@ -57,6 +57,7 @@ pub fn Execution.advance(edit self, edit store: Store, variables: Variables) -> 
   claim @view == old @view and identical(@query, old @query)
   claim store.differs_only_for(@view.session, old store)
   claim store.has_freed_nothing(@view.session, old store)
+  claim store.has_same_savepoints(@view.session, old store)
 
   // It only waits for the row that it needs next, and for the other session that holds it.
   claim if succeeds and result is some(wait) {
@@ -125,10 +126,12 @@ fn Execution.take_row(
   variables: Variables,
 ) -> Row? {
   proved require store.blocker(@view.session, id) is none
+  proved require @view.isolation is :statement or not store.is_changed_since(id, @view.snapshot)
 
   claim never fails Fault.deadlock(_)
   claim store.differs_only_for(@view.session, old store)
   claim store.has_freed_nothing(@view.session, old store)
+  claim store.has_same_savepoints(@view.session, old store)
 
   // What's taken is the session's own write, or else the newest committed version.
   claim if succeeds and result is not none and @query.verb is not :insert(_) {

@@ -107,8 +107,7 @@ pub fn Machine.take_step(edit self, session: SessionId) -> Wait? {
     @schedule == old @schedule + [StepId { session, index: (old self).steps_started(session) }]
   }
 
-  // Nobody else moves until released, and whoever is released has run by the time that this
-  // returns.
+  // Nobody else moves until released, and nobody who is released is left unrun.
   claim @has_moved_only_released(session, old self)
   claim @is_at_rest()
 
@@ -189,9 +188,11 @@ fn Machine.run_statement(edit self, session: SessionId) -> List<SessionId> {
 
   // A deadlock aborts the session that would close the circle, and the others keep their work.
   claim if @events[@events.size - 1].effect is :failed(:deadlock(circle), _) {
-    (old self).leads_back_to(session, circle)
-      and @is_aborted(session)
-      and @store.differs_only_for(session, old @store)
+    (old self).leads_back_to(session, circle) and @is_aborted(session)
+  }
+
+  claim if @events[@events.size - 1].effect is :failed(_, _) {
+    @store.differs_only_for(session, old @store)
   }
 
   // The circle is then broken, since the member that waited for the victim is released.
@@ -203,6 +204,7 @@ fn Machine.run_statement(edit self, session: SessionId) -> List<SessionId> {
   statement = @sessions[session].todo.pop() else panic("the step has a statement left")
   is_resumed = @sessions[session].paused is not none
   effect = @perform(session, statement) catch fault { @fail_with(session, fault) }
+  prove if effect is :failed(_, _) { @store.differs_only_for(session, old @store) }
   prove if effect is :failed(:deadlock(circle), _) {
     (old self).leads_back_to(session, circle)
       and (old @waits.by_waiter).get(circle[circle.size - 2]) is some(wait)
@@ -264,8 +266,7 @@ fn Machine.perform(edit self, session: SessionId, statement: Statement) -> Effec
     @store.has_lost(session, lost, old @store)
   }
 
-  // A transaction's snapshot is taken by its first query, and lasts just until the transaction
-  // ends.
+  // A transaction's snapshot is taken by its first query, and is kept just until it ends.
   spec was = (old @sessions)[session].transaction
   claim @sessions[session].transaction.first_snapshot == match statement.action {
     :commit | :rollback => none
@@ -276,7 +277,9 @@ fn Machine.perform(edit self, session: SessionId, statement: Statement) -> Effec
   // A failed transaction does nothing more until it ends, or goes back to a savepoint that it has.
   claim if was.has_failed
       and (fails or statement.action is not :commit | :rollback | :rollback_to(_)) {
-    @sessions[session].transaction.has_failed and identical(@store, old @store)
+    @sessions[session].transaction.has_failed
+      and identical(@store, old @store)
+      and (fails or result is :skipped | :branched(_))
   }
 
   has_failed = @sessions[session].transaction.has_failed

@@ -206,6 +206,10 @@ pub spec fn Store.has_same_work(self, session: SessionId, before: Store) -> Bool
   identical(@drafts.get(session), before.drafts.get(session))
 }
 
+pub spec fn Store.has_same_savepoints(self, session: SessionId, before: Store) -> Bool {
+  identical(@drafts.get(session)?.savepoints, before.drafts.get(session)?.savepoints)
+}
+
 pub spec fn Store.has_freed_nothing(self, session: SessionId, before: Store) -> Bool {
   every id: RowId {
     before.hold(session, id) is none or @hold(session, id) is not none
