@@ -100,15 +100,37 @@ A schedule takes each session's steps in order, and may leave out its last ones.
 - **Endings.** A listed schedule that gives a step to a blocked session stops there, as impossible. An enumerated one ends when no session can take a step. The report says who still holds or waits for a row, and the final rows are the committed ones.
 
 ## What's proved, and what's tested
-Proved, for every input, of the store of row versions and the list of waits:
-- A session reads back its own write, and the write changes nothing that another session reads. A commit publishes just what that session saw, and changes nothing that an older snapshot shows.
-- Two sessions never hold the same row.
-- A rollback leaves the session with only what's committed. Going back to a savepoint restores the writes and locks that it had then. Neither touches committed rows or another session's work.
-- Sessions never wait in a circle, and a wait is refused only if it would really close one.
+These are proved for every parsed script, of runs that end without a panic. `stet prove --list-claims` prints the claims. Those about queries and rollbacks cover one statement as it's performed. That its result then reaches the report is only tested.
 
-Proved of the code that drives them:
-- A blocked session's step is refused, and changes nothing.
-- A query is cleared to write or lock a row only if nobody else holds it and, with a snapshot per transaction, that snapshot shows the row as it's now committed.
-- A new run has exactly the setup rows, with none held.
+**What a session sees**
+- A scan gives a table's rows once each, in key order: the session's own writes, and otherwise what had been committed at the snapshot. The final rows are just the committed ones.
+- A select, an update or a delete starts from such a scan, at the newest snapshot or, with one per transaction, at the one that its first query took. A plain select's reply is made from that scan alone, and it never waits.
+- A write changes nothing that another session reads. Only a commit publishes anything, and it publishes just its own session's writes. It changes nothing that an older snapshot shows.
+- A row is only written or locked if nobody else holds it and, with a snapshot per transaction, that snapshot shows it as it's now committed. Two sessions never hold the same row.
 
-The rest is only tested: which snapshot and savepoint a statement uses, scans, that a refused wait aborts just its own session, who's released and when, that each schedule gets a new run, enumeration, grouping, parsing and the report. Random scripts are compared with a second, plain model, and the textbook anomalies with their known results. Nothing has been compared with a running database.
+Only tested: filters, arithmetic and totals, the values that an update or an insert writes, that each matching row gets its turn under the right key, which rows are passed over, and that no write conflict or duplicate key is reported wrongly.
+
+**Rollbacks**
+- A commit or a rollback leaves the session with no write, lock or savepoint. `rollback to` restores the writes and locks of the newest savepoint with that name. An error other than a deadlock restores those of the latest savepoint, or none. No rollback or error touches committed rows or another session's work.
+- The rows that are reported as lost are just those whose pending write is gone or changed.
+
+Only tested: which savepoints a `savepoint` or a `release` statement leaves set.
+
+**Waits**
+- A blocked session's step is refused and changes nothing, and any other session's is taken.
+- During another session's step, a blocked one keeps its place, variables, snapshot, writes, locks and wait, and adds nothing to the transcript, unless the session that it waits for commits, rolls back or fails.
+- After each statement, the sessions that are released are just those whose row was let go. Each wait that's left is for the row's real holder. When a step ends, every session has finished its own or is blocked.
+
+Only tested: the order in which released sessions run, and the order of a step's statements.
+
+**Deadlocks**
+- Sessions never wait in a circle. A deadlock is only reported when a query needs a row whose holder's waits lead back to it.
+- That statement's session is left with no write, lock or savepoint, and a failed transaction reads and writes nothing. Every other session keeps its work and its place, and the member that waited for the victim is released. It may then fail, or close a new circle, by a statement of its own.
+
+**Schedules**
+- Each schedule in the report, listed or enumerated, ends exactly as a new run does that takes just its steps. A new run has the setup rows, and no lock, wait, variable or snapshot.
+- A listed schedule gives its turns to the listed sessions, and only stops early at a blocked one.
+
+Only tested: that enumeration finds each schedule once, and says when it stopped at the limit.
+
+**Parsing, grouping and all of the report's wording are only tested.** Random scripts are run on a second, plain model. They have two tables, variables, totals, branches, savepoints and inserts of several rows. 10,000 of them are compared by their transcripts, with who still holds or waits after every step. Another 2,000 are compared by the command's whole output, byte for byte, and its exit code. The textbook anomalies are compared with their known results. The plain model follows this page too, and nothing has been compared with a running database.
