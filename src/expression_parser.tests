@@ -1,14 +1,23 @@
 import scan
 import ./expression { Scope, Variables }
 import ./fault { Fault }
+import ./query { Table }
+import ./query_parser { check_names }
 
 const columns: List<Text> = ["id", "amount"]
 const variables: Variables = Map.of_pairs([("@x", 7)])
+
+// The program never evaluates a name that hasn't passed this check.
+fn check_as_a_query(input: Reader, names: [Name]) {
+  known: List<Text> = ["@x", "@y"]
+  check_names(input, names, Table { id: 0, name: "t", columns }, Set.of(known))
+}
 
 fn value(text: Str) -> Int {
   var input = Reader.new(text), names = List<Name>()
   expression = parse_expression(edit input, edit names)
   expect input.is_at_end()
+  check_as_a_query(input, names)
   Scope { variables, columns, row: [1, 20] }.value(expression)
 }
 
@@ -16,6 +25,7 @@ fn holds(text: Str) -> Bool {
   var input = Reader.new(text), names = List<Name>()
   condition = parse_condition(edit input, edit names)
   expect input.is_at_end()
+  check_as_a_query(input, names)
   Scope { variables, columns, row: [1, 20] }.holds(condition)
 }
 
@@ -64,6 +74,7 @@ test "a mistake is reported where it is" {
   expect mistake("1 + 2") == "1: expected a condition, but this is a number"
   expect mistake("1 + (2 = 2) = 3") == "5: expected a number, but this is a condition"
   expect mistake("(1 = 2") == "7: expected ')', but the script ends"
+  expect mistake("1 = - -r") == "8: t has no column 'r'"
   expect mistake("1 = from") == "5: expected a value, but found 'from'"
   expect mistake("1 = @ x") == "5: expected a variable's name right after '@'"
   expect mistake("1 = 9223372036854775808") == "5: '9223372036854775808' isn't a 64-bit integer"
