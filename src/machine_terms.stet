@@ -92,8 +92,7 @@ spec fn Machine.leaves_others(self, session: SessionId, before: Machine) -> Bool
     and every other in 0..@sessions.size { other == session or @has_not_moved(other, before) }
 }
 
-// The session is at the same place, with the same variables, snapshot, writes, locks and
-// savepoints.
+// The session has the same place, variables, snapshot, writes, locks and savepoints.
 pub spec fn Machine.has_not_moved(self, session: SessionId, before: Machine) -> Bool {
   identical(@sessions.get(session), before.sessions.get(session))
     and @store.has_same_work(session, before.store)
