@@ -163,3 +163,20 @@ test "a released session waits again if the holder takes the row back in the sam
   for session in [0, 1] { _ = machine.play(session) }
   expect machine.play(0) == [(0, :committed), (0, updated), (1, waits_for(0, 1))]
 }
+
+test "a session that has to wait again for the same row keeps its place in line" {
+  set = "update t set n = 0 where id ="
+  script = script_of("statement", [
+    "{set} 1; {set} 2 | commit",
+    "{set} 1 | commit",
+    "{set} 2; {set} 1",
+    "{set} 1",
+  ])
+  var machine = Machine.new(script)
+  for session in [0, 1, 2, 3] { _ = machine.play(session) }
+
+  // Session 2 only now comes to row 1, for which 3 was already waiting.
+  expect machine.play(0)
+    == [(0, :committed), (1, updated), (2, updated), (2, waits_for(1, 1)), (3, waits_for(1, 1))]
+  expect machine.play(1) == [(1, :committed), (3, updated), (2, waits_for(3, 1))]
+}
