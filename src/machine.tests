@@ -1,3 +1,5 @@
+import random
+import ./random_script { crowding_plan, script_text }
 import ./script_parser { parse_script }
 
 fn row_id(key: Int) -> RowId { RowId { table_id: 0, key } }
@@ -179,4 +181,43 @@ test "a session that has to wait again for the same row keeps its place in line"
   expect machine.play(0)
     == [(0, :committed), (1, updated), (2, updated), (2, waits_for(1, 1)), (3, waits_for(1, 1))]
   expect machine.play(1) == [(1, :committed), (3, updated), (2, waits_for(3, 1))]
+}
+
+// Reads the events as a user would, and checks that each session leaves the line for a row from its
+// front. Returns how many of them left somebody behind.
+fn check_lines(events: [Event]) -> Size {
+  var lines = Map<RowId, List<SessionId>>(), count: Size = 0
+  for event in events {
+    session = event.step.session
+    awaited: RowId? = if event.effect is :waits(wait) { wait.row } else { none }
+    for row, edit line in lines {
+      // These can end a wait while another session has the row, so from anywhere in the line.
+      if event.effect is :failed(:deadlock(_) | :write_conflict(_), _) {
+        line.retain(other => other != session)
+      }
+
+      if line.has(session) and awaited != row {
+        expect line.remove(0) == session
+        if not line.is_empty() { count += 1 }
+      }
+    }
+
+    if awaited is some(row) { _ = lines.get_or_insert(row, []).push_unique(session) }
+  }
+
+  count
+}
+
+test "nobody gets a row ahead of a session that began to wait for it earlier" {
+  var count = 0
+  for seed in 0..2000 {
+    var rng = random.new(seed)
+    plans = List.filled_by(4 + rng.below(5), _ => crowding_plan(edit rng, 1 + rng.below(6)))
+    script = parse_script(script_text(plans))
+    var machine = Machine.new(script)
+    while rng.choice(machine.ready_sessions()) is some(session) { _ = machine.play(session) }
+    count += check_lines(machine.events)
+  }
+
+  expect count >= 1000
 }

@@ -56,6 +56,14 @@ pub fn random_plan(edit rng: random.Rng, step_count: Size) -> Plan {
   Plan { has_one_snapshot: rng.chance(0.5), steps }
 }
 
+// A session that mostly writes single rows of one table, so that lines form for them.
+pub fn crowding_plan(edit rng: random.Rng, step_count: Size) -> Plan {
+  var author = Author { rng: random.new(rng.below(1 << 62)) }
+  steps =
+    List.filled_by(step_count, _ => List.filled_by(1 + rng.below(3), _ => author.crowding_op()))
+  Plan { has_one_snapshot: rng.chance(0.2), steps }
+}
+
 // Writes one session. It only uses the variables that an earlier select has named.
 type Author { rng: random.Rng, named: List<Variable> = [] }
 
@@ -77,6 +85,14 @@ fn Author.op(edit self) -> Op {
     21 => :release(@rng.below(2))
     22 => :if_failed(if @rng.chance(0.5) { :rollback } else { :back_to(0) })
     else => :if_small(@value(), @block(), @block())
+  }
+}
+
+fn Author.crowding_op(edit self) -> Op {
+  match @rng.below(8) {
+    0..=4 => :update(Rows { source: :t, filter: :key(@key()) }, :add(@value()))
+    5 | 6 => :commit
+    else => @op()
   }
 }
 
