@@ -18,7 +18,8 @@ SPEC.md is a brief. Where it's silent, the model follows PostgreSQL's read commi
 7. Enumeration runs each possible schedule once, or says that it stopped at the limit.
 
 ## Other rules
-- A step isn't interrupted, so a session that frees a row and takes it again in one step gets it ahead of those who were waiting.
+- A step isn't interrupted, so a running session takes a row that has just been freed ahead of those who were waiting for it. They wait again, and keep their places in line.
+- Sessions that one statement releases run in the order that they first waited for their rows, even if the rows differ.
 - A row is known by its key. A statement that waits while its row is deleted and inserted again goes on with the new row, where PostgreSQL would pass over it.
 - With a snapshot per transaction, inserting a key whose deletion was committed after the snapshot is a write conflict.
 - A savepoint's name that's used twice means the newer one. Releasing one, or going back to it, forgets those set after it.

@@ -51,6 +51,11 @@ pub fn Execution.new(
   Execution { query, view, targets }
 }
 
+// Returns the row whose turn is next, if any is left.
+pub fn Execution.next_row(self) -> RowId? {
+  RowId { table_id: @query.source.id, key: (try @targets.get(@next))[0] }
+}
+
 // Takes rows until all are done, or one has to be waited for.
 pub fn Execution.advance(edit self, edit store: Store, variables: Variables) -> Wait? {
   claim never fails Fault.deadlock(_)

@@ -32,6 +32,8 @@ type Progress {
   todo: Block = [],
   // How far that statement had got, if it had to wait.
   paused: Execution? = none,
+  // The event at which it first waited for the row that it needs. This is its place in line.
+  waiting_since: Size = 0,
   variables: Variables = Map(),
   transaction: Transaction = Transaction {},
 }
@@ -177,6 +179,14 @@ fn Machine.run_statement(edit self, session: SessionId) -> List<SessionId> {
   }
 
   claim has_no_repeats(result)
+
+  // They come in the order of their places in line.
+  claim every later in 0..result.size {
+    every earlier in 0..later {
+      @sessions[result[earlier]].waiting_since <= @sessions[result[later]].waiting_since
+    }
+  }
+
   claim every waiter in result {
     (old @waits.by_waiter).get(waiter)?.holder == session
       and @events[@events.size - 1].effect.can_free_rows()
@@ -218,7 +228,8 @@ fn Machine.run_statement(edit self, session: SessionId) -> List<SessionId> {
     return []
   }
 
-  @waits.release(wait => @store.holder(wait.row) != wait.holder)
+  released = @waits.release(wait => @store.holder(wait.row) != wait.holder)
+  released.sorted_by(waiter => @sessions[waiter].waiting_since)
 }
 
 fn Machine.perform(edit self, session: SessionId, statement: Statement) -> Effect {
@@ -346,12 +357,16 @@ fn Machine.perform_query(edit self, session: SessionId, query: Frozen<Query>) ->
 
   view = @view(session)
   edit progress = @sessions[session]
+  awaited = progress.paused?.next_row()
   var execution = progress.paused.take() else Execution.new(query, view, @store, progress.variables)
   wait = execution.advance(edit @store, progress.variables)
     else return :replied(execution.finish(edit progress.variables), execution.passed_over)
 
   if @waits.add(session, wait) is some(circle) { fail Fault.deadlock(circle) }
   progress.paused = execution
+
+  // A session that was released, but found the row taken again, keeps its place.
+  if awaited != wait.row { progress.waiting_since = @events.size }
   :waits(wait)
 }
 

@@ -42,6 +42,8 @@ pub type World {
   cells: Cells = Map.of(slots, slot => (slot, Cell { value: first_value(slot.source, slot.key) })),
   clients: List<Client>,
   waiting: List<Waiting> = [],
+  // Who has come to wait for each row and not yet had a turn at it, with the earliest first.
+  line: List<(Size, Slot)> = [],
   turns: List<Turn> = [],
 }
 
@@ -128,10 +130,14 @@ pub fn World.step(edit self, first: Size) {
       step = "s{id}_{@clients[id].steps_taken - 1}"
       statement = resumed + op.text().cut_text(" \{").0
       @turns.push(Turn { client: id, step, statement, answer })
-      for it in copy @waiting {
-        if it.holder == id and not @clients[id].log.any(entry => entry.slot == it.slot) {
-          queue.push(it.waiter)
-          @waiting.retain(other => other.waiter != it.waiter)
+      awaited = @waiting.first_where(it => it.waiter == id)?.slot
+      @line.retain(((waiter, slot)) => waiter != id or awaited == slot)
+      if awaited is some(slot) { _ = @line.push_unique((id, slot)) }
+      for (waiter, slot) in @line {
+        if @waiting.has(Waiting { waiter, holder: id, slot })
+            and not @clients[id].log.any(entry => entry.slot == slot) {
+          queue.push(waiter)
+          @waiting.retain(other => other.waiter != waiter)
         }
       }
     }

@@ -1,12 +1,16 @@
 import random
 import ./model { World }
-import ./random_script { random_plan, script_text }
+import ./random_script { Plan, crowding_plan, random_plan, script_text }
 import ./script_parser { parse_script }
 
 // Runs a random script in a random order on both, and returns the transcript.
 fn compare_with_model(seed: Int) -> List<Text> {
   var rng = random.new(seed)
   plans = List.filled_by(2 + rng.below(4), _ => random_plan(edit rng, 1 + rng.below(12)))
+  compare_plans(plans, edit rng)
+}
+
+fn compare_plans(plans: [Plan], edit rng: random.Rng) -> List<Text> {
   script = parse_script(script_text(plans))
   var machine = Machine.new(script), world = World.new(plans)
   while rng.choice(world.ready()) is some(session) {
@@ -26,6 +30,14 @@ fn compare_with_model(seed: Int) -> List<Text> {
 
 test "any schedule's transcript agrees with the plain model" (seed: Int) {
   _ = compare_with_model(seed)
+}
+
+test "so does one where many sessions wait for the same rows" {
+  for seed in 0..2000 {
+    var rng = random.new(seed)
+    plans = List.filled_by(4 + rng.below(5), _ => crowding_plan(edit rng, 1 + rng.below(6)))
+    _ = compare_plans(plans, edit rng)
+  }
 }
 
 test "the comparison reaches the rare cases" {

@@ -6,7 +6,6 @@ pub data Wait { holder: SessionId, row: RowId }
 spec data Rank { value: Int }
 
 pub type Waits {
-  // The longest wait comes first.
   pub readonly by_waiter: Map<SessionId, Wait>,
   session_count: Size,
   ranks: ProofOnly<List<Rank>>,
@@ -93,7 +92,7 @@ pub fn Waits.add(edit self, waiter: SessionId, wait: Wait) -> List<SessionId>? {
   none
 }
 
-// Ends the waits that are over, and returns their sessions, with the longest wait first.
+// Ends the waits that are over, and returns their sessions.
 pub fn Waits.release(edit self, is_over: pure fn(Wait) -> Bool) -> List<SessionId> {
   claim every waiter, wait in old @by_waiter {
     @by_waiter.get(waiter) == if is_over(wait) { none } else { wait }
