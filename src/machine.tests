@@ -1,4 +1,5 @@
 import random
+import sim
 import ./random_script { crowding_plan, script_text }
 import ./script_parser { parse_script }
 
@@ -220,4 +221,17 @@ test "nobody gets a row ahead of a session that began to wait for it earlier" {
   }
 
   expect count >= 1000
+}
+
+// Returns how many bytes a step allocates, if it's these statements over and over. Each ? in them
+// is a new number.
+fn bytes_for_repeats(statements: Str, count: Size) -> Int {
+  step = List.filled_by(count, at => statements.replace("?", "{at + 10}")).join("; ")
+  script = script_of("statement", [step])
+  var machine = Machine.new(script)
+  sim.bytes_allocated(() => { _ = machine.take_step(0) })
+}
+
+test "a savepoint before each insert doesn't take much memory" {
+  expect bytes_for_repeats("savepoint s; insert into t values (?, 0)", 2000) < 10_000_000
 }
