@@ -235,3 +235,23 @@ fn bytes_for_repeats(statements: Str, count: Size) -> Int {
 test "a savepoint before each insert doesn't take much memory" {
   expect bytes_for_repeats("savepoint s; insert into t values (?, 0)", 2000) < 10_000_000
 }
+
+// Queries that scan are left out, since each one reads its whole table.
+const unscanning: List<Text> = [
+  "savepoint s",
+  "release s",
+  "rollback to s",
+  "if failed \{ rollback to s }",
+  "commit",
+  "rollback",
+  "insert into t values (-?, 0)",
+  "insert into t values (1, 0)",
+]
+
+test "however a transaction uses savepoints, its memory grows in line with its length" {
+  statements =
+    "insert into t values (?, 0); " + "{each(unscanning)}; {each(unscanning)}; {each(unscanning)}"
+
+  // Growth by the square would make it 16 times as much.
+  expect bytes_for_repeats(statements, 400) < 6 * bytes_for_repeats(statements, 100)
+}
