@@ -229,6 +229,10 @@ fn Machine.run_statement(edit self, session: SessionId) -> List<SessionId> {
   }
 
   released = @waits.release(wait => @store.holder(wait.row) != wait.holder)
+  prove every waiter in released {
+    (old @waits.by_waiter).get(waiter)?.holder == session and effect.can_free_rows()
+  }
+
   released.sorted_by(waiter => @sessions[waiter].waiting_since)
 }
 

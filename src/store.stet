@@ -1,6 +1,8 @@
 // The model's data: the committed versions of each row, and what each session has yet to commit.
 // Uncommitted writes are kept apart, with their session, so no other session's read can reach them.
 
+part store_draft
+
 // A session's position in the script.
 pub type SessionId = Size
 
@@ -17,26 +19,6 @@ type Version { committed_at: Snapshot, row: Row? }
 
 // How a session holds a row. Either way, nobody else may lock or write it.
 pub type Hold = locked | written(Row?)
-
-type Holds = Map<RowId, Hold>
-
-// `holds` is what the session held when it set the savepoint.
-type Savepoint { name: Text, holds: Holds }
-
-type Draft { holds: Holds = Map(), savepoints: List<Savepoint> = [] }
-  // Going back to a savepoint can free rows, but never takes one.
-  claim every savepoint in @savepoints { is_within(savepoint.holds, @holds) }
-  claim every later in 0..@savepoints.size {
-    every earlier in 0..later {
-      is_within(@savepoints[earlier].holds, @savepoints[later].holds)
-    }
-  }
-
-spec fn is_within(some_holds: Holds, all_holds: Holds) -> Bool {
-  every id: RowId {
-    if some_holds.has(id) { all_holds.has(id) }
-  }
-}
 
 pub type Store {
   pub readonly now: Snapshot,
@@ -207,7 +189,8 @@ pub spec fn Store.has_same_work(self, session: SessionId, before: Store) -> Bool
 }
 
 pub spec fn Store.has_same_savepoints(self, session: SessionId, before: Store) -> Bool {
-  identical(@drafts.get(session)?.savepoints, before.drafts.get(session)?.savepoints)
+  was = before.drafts.get(session) else return @drafts.get(session) is none
+  @drafts.get(session) is some(draft) and draft.keeps_savepoints(was.savepoints.size, was)
 }
 
 pub spec fn Store.has_freed_nothing(self, session: SessionId, before: Store) -> Bool {
@@ -234,7 +217,7 @@ pub fn Store.lock(edit self, session: SessionId, id: RowId) {
     @read(session, other, snapshot) == (old self).read(session, other, snapshot)
   }
 
-  if not @drafts[session].holds.has(id) { @drafts[session].holds[id] = :locked }
+  if not @drafts[session].holds.has(id) { @drafts[session].set_hold(id, :locked) }
 }
 
 // Writes a row, or deletes it if `row` is none.
@@ -254,7 +237,7 @@ pub fn Store.write(edit self, session: SessionId, id: RowId, take row: Row?) {
     }
   }
 
-  @drafts[session].holds[id] = :written(row)
+  @drafts[session].set_hold(id, :written(row))
 }
 
 pub fn Store.commit(edit self, session: SessionId) {
@@ -299,7 +282,7 @@ pub fn Store.roll_back(edit self, session: SessionId) -> List<RowId> {
   claim every id: RowId { @holder(id) != session }
 
   draft = replace(edit @drafts[session], Draft {})
-  lost_writes(draft.holds, Map())
+  draft.holds.filter_map((id, hold) => if hold is :written(_) { id } else { none })
 }
 
 // `ids` are just the rows for which the session had a write that it no longer has.
@@ -310,24 +293,17 @@ pub spec fn Store.has_lost(self, session: SessionId, ids: [RowId], before: Store
   }
 }
 
-fn lost_writes(before: Holds, after: Holds) -> List<RowId> {
-  before.filter_map((id, hold) => if hold is :written(_) and after.get(id) != hold {
-    id
-  } else {
-    none
-  })
-}
-
 pub fn Store.set_savepoint(edit self, session: SessionId, name: Str) {
   claim @differs_only_for(session, old self)
   claim identical(@drafts[session].holds, (old @drafts)[session].holds)
   claim identical(
     @drafts[session].savepoints,
-    (old @drafts)[session].savepoints + [Savepoint { name, holds: @drafts[session].holds }],
+    (old @drafts)[session].savepoints
+      + [Savepoint { name, holds: proof_only(@drafts[session].holds) }],
   )
 
   edit draft = @drafts[session]
-  draft.savepoints.push(Savepoint { name, holds: draft.holds })
+  draft.savepoints.push(Savepoint { name, holds: proof_only(draft.holds) })
 }
 
 // A savepoint's depth is the number of older ones. A name that's used twice means the newer one.
@@ -347,7 +323,7 @@ pub fn Store.release_savepoint(edit self, session: SessionId, depth: Size) {
   claim @differs_only_for(session, old self)
   claim identical(@drafts[session].holds, (old @drafts)[session].holds)
 
-  @drafts[session].savepoints.truncate(depth)
+  @drafts[session].forget_savepoints(depth)
 }
 
 // The session has the writes and locks that it had at this savepoint, and no later savepoint.
@@ -355,19 +331,20 @@ pub spec fn Store.is_back_at(self, session: SessionId, depth: Int, before: Store
   @drafts.get(session) is some(draft)
     and before.drafts.get(session) is some(was)
     and was.savepoints.get(depth) is some(savepoint)
-    and identical(draft.holds, savepoint.holds)
-    and identical(draft.savepoints, was.savepoints[..depth + 1])
+    and draft.keeps_savepoints(depth + 1, was)
+    and every id: RowId { draft.holds.get(id) == savepoint.holds.get(id) }
 }
 
 // Goes back to a savepoint, which stays set. Returns the rows whose writes were undone.
 pub fn Store.roll_back_to(edit self, session: SessionId, depth: Size) -> List<RowId> {
+  require depth < @savepoint_count(session)
+
   claim @differs_only_for(session, old self)
   claim @is_back_at(session, depth, old self) and @has_lost(session, result, old self)
 
   edit draft = @drafts[session]
-  draft.savepoints.truncate(depth + 1)
-  undone = replace(edit draft.holds, draft.savepoints[depth].holds)
-  lost_writes(undone, draft.holds)
+  draft.forget_savepoints(depth + 1)
+  draft.undo()
 }
 
 // Whatever a session writes after a savepoint, going back leaves it with the writes and locks that
@@ -389,5 +366,5 @@ pub fn savepoint_undoes_writes(
   }
 
   _ = store.roll_back_to(session, depth)
-  proof_only(identical(store.drafts[session].holds, before))
+  proof_only(every id: RowId { store.hold(session, id) == before.get(id) })
 }

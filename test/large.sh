@@ -38,6 +38,16 @@ awk 'BEGIN {
 "$PROGRAM" steps > out
 expect_text 'final t: (1, 50000)'
 
+# Many savepoints in one transaction, which are then released one at a time.
+awk 'BEGIN {
+  print "table t (id, n) session a snapshot per transaction { a1:"
+  for (i = 0; i < 50000; i++) printf "insert into t values (%d, 0); savepoint s\n", i
+  for (i = 2; i < 50000; i++) print "release s"
+  print "rollback to s; commit }"
+}' > savepoints
+"$PROGRAM" savepoints > out
+[ "$(grep -c 'final t: (0, 0), (1, 0)$' out)" -eq 2 ]
+
 # Many sessions, in one circle.
 awk 'BEGIN {
   n = 500
