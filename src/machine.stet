@@ -201,8 +201,15 @@ fn Machine.run_statement(edit self, session: SessionId) -> List<SessionId> {
     (old self).leads_back_to(session, circle) and @is_aborted(session)
   }
 
-  claim if @events[@events.size - 1].effect is :failed(_, _) {
+  // Nothing is published unless the transcript is to say "committed".
+  claim if @events[@events.size - 1].effect is not :committed {
     @store.differs_only_for(session, old @store)
+  }
+
+  // A transaction keeps its snapshot until it ends, even through a fault.
+  claim if (old @sessions)[session].transaction.first_snapshot is some(snapshot)
+      and @events[@events.size - 1].statement.action is not :commit | :rollback {
+    @sessions[session].transaction.first_snapshot == snapshot
   }
 
   // The circle is then broken, since the member that waited for the victim is released.
@@ -214,7 +221,7 @@ fn Machine.run_statement(edit self, session: SessionId) -> List<SessionId> {
   statement = @sessions[session].todo.pop() else panic("the step has a statement left")
   is_resumed = @sessions[session].paused is not none
   effect = @perform(session, statement) catch fault { @fail_with(session, fault) }
-  prove if effect is :failed(_, _) { @store.differs_only_for(session, old @store) }
+  prove if effect is not :committed { @store.differs_only_for(session, old @store) }
   prove if effect is :failed(:deadlock(circle), _) {
     (old self).leads_back_to(session, circle)
       and (old @waits.by_waiter).get(circle[circle.size - 2]) is some(wait)
@@ -272,6 +279,10 @@ fn Machine.perform(edit self, session: SessionId, statement: Statement) -> Effec
   }
 
   claim if statement.action is :commit | :rollback { @has_no_work(session) }
+  claim if succeeds and statement.action is :commit | :rollback | :rollback_to(_) {
+    not @sessions[session].transaction.has_failed
+  }
+
   claim if statement.action is :rollback_to(name)
       and (old @store).savepoint_depth(session, name) is some(depth) {
     succeeds and @store.is_back_at(session, depth, old @store)
@@ -407,6 +418,8 @@ fn Machine.fail_with(edit self, session: SessionId, fault: Fault) -> Effect {
     and reported == fault
     and @store.has_lost(session, lost, old @store)
   claim @store.differs_only_for(session, old @store)
+  claim @sessions[session].transaction
+    == Transaction { ..(old @sessions)[session].transaction, has_failed: true }
   spec count = (old @store).savepoint_count(session)
   claim if fault is :deadlock(_) or count == 0 {
     @is_aborted(session)
