@@ -57,12 +57,7 @@ fn Draft.forget_savepoints(edit self, count: Size) {
   claim identical(@holds, old @holds)
   claim @keeps_savepoints(min(count, (old @savepoints).size), old self)
 
-  while @savepoints.size > count {
-    invariant identical(@holds, old @holds) and @keeps_savepoints(@savepoints.size, old self)
-    invariant @savepoints.size >= min(count, (old @savepoints).size)
-
-    @forget_newest_savepoint()
-  }
+  while @savepoints.size > count { @forget_newest_savepoint() }
 }
 
 fn Draft.forget_newest_savepoint(edit self) {
