@@ -4,9 +4,14 @@
 SPEC.md is a brief. Where it's silent, the model follows PostgreSQL's read committed and repeatable read, as far as a small model can. These choices are the likeliest to need the owner's word.
 
 - **Which member of a circle is aborted?** The one whose wait would close it. It loses its whole transaction, even if it has savepoints.
+- **Should a freed row go straight to the first session that waits for it?** It doesn't: a running session can take it first. So a deadlock's victim that retries in the same step takes its row back and closes a second circle, which aborts the other member too. With the retry in a step of its own, the other member goes on. Handing the row over would end that, and would change the results of scripts that free a row and take it again in one step.
 - **What if a listed schedule names a step of a blocked session?** The schedule stops there and is reported as impossible. The step isn't put off until later, since that would run an order that nobody listed.
 - **What is an outcome?** What each session got back, how it was left, and the committed rows. Who waited along the way is in the transcript, but doesn't split outcomes.
 - **Is a write lost if undoing it changes nothing?** "Loses its writes to" leaves out a row that the session had already written at the savepoint, with the values that it has now. It names any other row that was written since, even with its committed values.
+- **Should reused and locked keys behave as in PostgreSQL?** Three cases differ from how it's understood to work, though none was run on it.
+  - A row is known by its key. A statement that waits while its row is deleted and inserted again goes on with the new row, where PostgreSQL would pass over it.
+  - With a snapshot per transaction, inserting a key whose deletion was committed after the snapshot is a write conflict, even if the same transaction inserted and deleted it. PostgreSQL would allow the insert.
+  - Inserting a key that another session has only locked waits, and so can close a circle. PostgreSQL would report the duplicate at once.
 
 ## Rules that must always hold
 1. A session sees its own writes, and never another's uncommitted ones.
@@ -20,12 +25,12 @@ SPEC.md is a brief. Where it's silent, the model follows PostgreSQL's read commi
 ## Other rules
 - A step isn't interrupted, so a running session takes a row that has just been freed ahead of those who were waiting for it. They wait again, and keep their places in line.
 - Sessions that one statement releases run in the order that they first waited for their rows, even if the rows differ.
-- A row is known by its key. A statement that waits while its row is deleted and inserted again goes on with the new row, where PostgreSQL would pass over it.
-- With a snapshot per transaction, inserting a key whose deletion was committed after the snapshot is a write conflict.
 - A savepoint's name that's used twice means the newer one. Releasing one, or going back to it, forgets those set after it.
-- A select that fails or is skipped leaves its variables as they were. Using one that has no value is an error, and an `if` that does so takes neither side.
+- A select that fails or is skipped leaves its variables as they were. Using one that has no value is an error, and an `if` that does so takes neither side. It isn't used if no row needs it, or if an `and` or an `or` is already decided. A variable that `into` names twice gets the later value.
 - Division rounds toward zero. Overflow and division by zero are errors of the session. The sum of no rows is 0.
 - An impossible schedule has no outcome, and its transcript is printed even with `--transcripts off`. `--limit` doesn't apply to listed schedules.
 - Keywords can't be names, apart from `snapshot`, `per`, `statement`, `transaction`, `count` and `sum`. Steps' names are unique across the script.
-- `--` is refused outside a comment, since it isn't one here.
+- `--` is refused outside a comment, since it isn't one here. A comment runs to the next LF, and a CR alone doesn't end it.
+- `rollback savepoint s`, without `to`, is two statements: a whole rollback, and a new savepoint.
+- A select, an update or a delete reads its whole table, even for one key, so its time grows with the table.
 - Parentheses and branches nest to about 200 levels, where each `else if` counts as one.

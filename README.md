@@ -108,10 +108,10 @@ These are proved for every parsed script, of runs that end without a panic. `ste
 - A write changes nothing that another session reads. Only a commit publishes anything, and it publishes just its own session's writes. It changes nothing that an older snapshot shows.
 - A row is only written or locked if nobody else holds it and, with a snapshot per transaction, that snapshot shows it as it's now committed. Two sessions never hold the same row.
 
-Only tested: filters, arithmetic and totals, the values that an update or an insert writes, that each matching row gets its turn under the right key, which rows are passed over, and that no write conflict or duplicate key is reported wrongly.
+Only tested: filters, arithmetic and totals, the values that an update or an insert writes, that each matching row gets one turn, under the right key, which rows are passed over, and that no write conflict or duplicate key is reported wrongly.
 
 **Rollbacks**
-- A commit or a rollback leaves the session with no write, lock or savepoint. `rollback to` restores the writes and locks of the newest savepoint with that name. An error other than a deadlock restores those of the latest savepoint, or none. No rollback or error touches committed rows or another session's work.
+- A commit or a rollback leaves the session with no write, lock or savepoint. `rollback to` restores the writes and locks of the newest savepoint with that name. An error other than a deadlock restores those of the latest savepoint, or none. Either kind of rollback recovers a failed transaction. No rollback or error touches committed rows or another session's work.
 - The rows that are reported as lost are just those whose pending write is gone or changed.
 
 Only tested: which savepoints a `savepoint` or a `release` statement leaves set.
@@ -133,4 +133,4 @@ Only tested: the order in which released sessions run, and the order of a step's
 
 Only tested: that enumeration finds each schedule once, and says when it stopped at the limit.
 
-**Parsing, grouping and all of the report's wording are only tested.** Random scripts are run on a second, plain model. They have two tables, variables, totals, branches, savepoints and inserts of several rows. 10,000 of them are compared by their transcripts, with who still holds or waits after every step. Another 2,000 are compared by the command's whole output, byte for byte, and its exit code. The textbook anomalies are compared with their known results. The plain model follows this page too, and nothing has been compared with a running database.
+**Parsing, grouping and all of the report's wording are only tested.** Random scripts are run on a second, plain model. They have two tables, variables, totals, branches, savepoints and inserts of several rows. 10,000 of them are compared by their transcripts, with who still holds or waits after every step, and so are 2,000 in which many sessions wait for the same rows. In those, a test that doesn't use the plain model checks that nobody loses a place in line. Another 2,000 are compared by the command's whole output, byte for byte, and its exit code. The textbook anomalies are compared with their known results. The plain model follows this page too, and nothing has been compared with a running database.
