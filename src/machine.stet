@@ -266,6 +266,9 @@ fn Machine.perform(edit self, session: SessionId, statement: Statement) -> Effec
 
   claim if succeeds and not result.can_free_rows() { @store.has_freed_nothing(session, old @store) }
 
+  // Nobody takes a row while another session is ahead of it in line.
+  claim @has_jumped_no_line(session, old self)
+
   claim if succeeds { result is not :failed(_, _) }
   claim if fails Fault.deadlock(circle) { (old self).leads_back_to(session, circle) }
 

@@ -223,6 +223,28 @@ test "nobody gets a row ahead of a session that began to wait for it earlier" {
   expect count >= 1000
 }
 
+test "a circle of any size whose members retry at once has one deadlock, and loses no work" {
+  var rng = random.new(each(0..50))
+  size = each(2..7)
+  var sessions = List.filled_by(size, at => {
+    own = "update t set n = n + 1 where id = {at + 10}"
+    next = "update t set n = n + 1 where id = {(at + 1) % size + 10}"
+    then = if rng.chance(0.5) { ";" } else { "|" }
+    "{own} | {next}; if failed \{ rollback; {own}; {next} } {then} commit"
+  })
+
+  rows = List.filled_by(size, at => "({at + 10}, 0)").join(", ")
+  sessions.push("delete from t; insert into t values {rows}; commit")
+  script = script_of("statement", sessions.map(steps => steps[..]))
+  var machine = Machine.new(script)
+
+  // The last session makes the rows, and each member takes its own. The rest come in any order.
+  for session in reverse 0..=size { _ = machine.play(session) }
+  while rng.choice(machine.ready_sessions()) is some(session) { _ = machine.play(session) }
+  expect machine.events.count(event => event.effect is :failed(_, _)) == 1
+  expect machine.store.committed_rows(0).map(row => row[1]) == List.filled(size, 2)
+}
+
 // Returns how many bytes a step allocates, if it's these statements over and over. Each ? in them
 // is a new number.
 fn bytes_for_repeats(statements: Str, count: Size) -> Int {

@@ -102,6 +102,23 @@ pub spec fn Effect.can_free_rows(self) -> Bool {
   self is :committed | :rolled_back(_) | :rolled_back_to(_, _) | :failed(_, _)
 }
 
+// `other` is in line for the row, and this session joined that line later, or isn't in it.
+spec fn Machine.is_behind(self, session: SessionId, other: SessionId, row: RowId) -> Bool {
+  own = @sessions.get(session) else return false
+  @sessions.get(other) is some(its)
+    and its.paused?.next_row() == row
+    and (own.paused?.next_row() != row or its.waiting_since < own.waiting_since)
+}
+
+// The session was behind nobody in line for any row that it has gained.
+spec fn Machine.has_jumped_no_line(self, session: SessionId, before: Machine) -> Bool {
+  every row: RowId, other: SessionId {
+    if before.store.hold(session, row) is none and @store.hold(session, row) is not none {
+      not before.is_behind(session, other, row)
+    }
+  }
+}
+
 // Each member waits for the next, from some other session round to this one.
 spec fn Machine.leads_back_to(self, session: SessionId, circle: [SessionId]) -> Bool {
   circle.size >= 2 and @waits.is_chain(circle) and circle[circle.size - 1] == session
