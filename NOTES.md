@@ -4,7 +4,6 @@
 SPEC.md is a brief. Where it's silent, the model follows PostgreSQL's read committed and repeatable read, as far as a small model can. These choices are the likeliest to need the owner's word.
 
 - **Which member of a circle is aborted?** The one whose wait would close it. It loses its whole transaction, even if it has savepoints.
-- **Should a freed row go straight to the first session that waits for it?** It doesn't: a running session can take it first. So a deadlock's victim that retries in the same step takes its row back and closes a second circle, which aborts the other member too. With the retry in a step of its own, the other member goes on. Handing the row over would end that, and would change the results of scripts that free a row and take it again in one step.
 - **What if a listed schedule names a step of a blocked session?** The schedule stops there and is reported as impossible. The step isn't put off until later, since that would run an order that nobody listed.
 - **What is an outcome?** What each session got back, how it was left, and the committed rows. Who waited along the way is in the transcript, but doesn't split outcomes.
 - **Is a write lost if undoing it changes nothing?** "Loses its writes to" leaves out a row that the session had already written at the savepoint, with the values that it has now. It names any other row that was written since, even with its committed values.
@@ -21,10 +20,10 @@ SPEC.md is a brief. Where it's silent, the model follows PostgreSQL's read commi
 5. A circle of waits aborts exactly one member, and nobody is aborted for a deadlock without a circle.
 6. Every schedule starts from identical data.
 7. Enumeration runs each possible schedule once, or says that it stopped at the limit.
+8. Nobody takes a free row while another session is ahead of it in line for that row.
 
 ## Other rules
-- A step isn't interrupted, so a running session takes a row that has just been freed ahead of those who were waiting for it. They wait again, and keep their places in line.
-- Sessions that one statement releases run in the order that they first waited for their rows, even if the rows differ.
+- Sessions that one statement releases run in the order that they joined their lines, by waiting or giving way, even if the rows differ.
 - A savepoint's name that's used twice means the newer one. Releasing one, or going back to it, forgets those set after it.
 - A select that fails or is skipped leaves its variables as they were. Using one that has no value is an error, and an `if` that does so takes neither side. It isn't used if no row needs it, or if an `and` or an `or` is already decided. A variable that `into` names twice gets the later value.
 - Division rounds toward zero. Overflow and division by zero are errors of the session. The sum of no rows is 0.

@@ -92,7 +92,9 @@ A schedule takes each session's steps in order, and may leave out its last ones.
 ## The model
 - **Transactions.** There's no `begin` and no autocommit. A transaction runs from a session's first statement to its `commit` or `rollback`, and then another starts. A snapshot per transaction is taken at its first select, insert, update or delete.
 - **Locks.** Writes and `for update` lock their rows one at a time, in key order or as an insert lists them, until the transaction ends or goes back to an earlier savepoint. A plain select never waits.
-- **Steps.** A step runs until it ends or has to wait. Then the sessions that it released finish their steps, in the order that they were released, and for one row in the order that they began to wait.
+- **Steps.** A step runs until it ends, or has to wait or give way. Then the sessions that it released go on with their steps, in the order that they were released, and for one row in the order of its line.
+- **Lines.** A session is in line for a row from when it first waits or gives way for it, until its statement takes that row, passes over it or fails. Being released keeps its place, and a newcomer is last.
+- **Giving way.** A write or a `for update` that comes to a free row gives way if another session is ahead of it in line. The transcript names the first in line, as in `-> gives way to ann on t[2]`. The statement keeps its snapshot and its rows, and goes to the back of the released sessions. It resumes at that row before the schedule's next step, and may then pass over the row or have to wait. A write conflict or a duplicate key is reported at once, without giving way. Giving way isn't a wait, and closes no circle.
 - **A row that changed after the snapshot.** With a snapshot per statement, a write or a lock takes the newest version, or passes over the row if that's deleted or no longer matches. With a snapshot per transaction, it's a write conflict.
 - **Inserts** wait for whoever holds the key, and then fail if the key is in use, whether or not their snapshot shows it.
 - **Errors** undo the work since the latest savepoint, or all of it if there's none, and leave the transaction failed. Statements are then skipped, apart from `if`, `rollback`, `rollback to`, which recovers, and `commit`, which rolls back.
@@ -118,10 +120,12 @@ Only tested: which savepoints a `savepoint` or a `release` statement leaves set.
 
 **Waits**
 - A blocked session's step is refused and changes nothing, and any other session's is taken.
-- During another session's step, a blocked one keeps its place, variables, snapshot, writes, locks and wait, and adds nothing to the transcript, unless the session that it waits for commits, rolls back or fails.
+- During another session's step, a blocked one keeps its place in its step and in line, and its variables, snapshot, writes, locks and wait, and adds nothing to the transcript, unless the session that it waits for commits, rolls back or fails.
 - After each statement, the sessions that are released are just those whose row was let go. Each wait that's left is for the row's real holder. When a step ends, every session has finished its own or is blocked.
+- No statement takes a row while another session is ahead of it in line for that row. One that waits or gives way joins the back of that row's line, unless it has a place there already. Any other result takes it out of line, and no statement moves anyone else.
+- A query only gives way at a free row, and to a session that's ahead of it in line. Giving way adds no wait.
 
-Only tested: the order in which released sessions run, and the order of a step's statements.
+Only tested: that the session that's named is the first in line, the order in which sessions run once they're released or have given way, and the order of a step's statements.
 
 **Deadlocks**
 - Sessions never wait in a circle. A deadlock is only reported when a query needs a row whose holder's waits lead back to it.

@@ -2,6 +2,7 @@
 // session holds, keep those it has, and go on from there later.
 import ./expression { Expression, Scope, Variables }
 import ./fault { Fault }
+import ./lines { Lines }
 import ./query { Output, Query }
 import ./store { Row, RowId, SessionId, Snapshot, Store }
 import ./waits { Wait }
@@ -12,6 +13,9 @@ pub type Isolation = statement | transaction
 pub data View { session: SessionId, isolation: Isolation, snapshot: Snapshot }
 
 pub type Reply = rows(List<Row>) | inserted(Size) | updated(Size) | deleted(Size)
+
+// What stops a query at a row: another session holds it, or it's free but another is first in line.
+pub type Obstacle = held(Wait) | line(first: SessionId, row: RowId)
 
 pub type Execution {
   pub readonly query: Frozen<Query>,
@@ -51,13 +55,27 @@ pub fn Execution.new(
   Execution { query, view, targets }
 }
 
-// Returns the row whose turn is next, if any is left.
-pub fn Execution.next_row(self) -> RowId? {
-  RowId { table_id: @query.source.id, key: (try @targets.get(@next))[0] }
+// The session was behind nobody in line for any row that it has gained.
+pub spec fn has_jumped_no_line(
+  session: SessionId,
+  lines: Lines,
+  before: Store,
+  after: Store,
+) -> Bool {
+  every id: RowId, other: SessionId {
+    if before.hold(session, id) is none and after.hold(session, id) is not none {
+      not lines.is_behind(session, other, id)
+    }
+  }
 }
 
-// Takes rows until all are done, or one has to be waited for.
-pub fn Execution.advance(edit self, edit store: Store, variables: Variables) -> Wait? {
+// Takes rows until all are done, or it has to wait or give way for one.
+pub fn Execution.advance(
+  edit self,
+  edit store: Store,
+  lines: Lines,
+  variables: Variables,
+) -> Obstacle? {
   claim never fails Fault.deadlock(_)
   claim @view == old @view and identical(@query, old @query)
   claim store.differs_only_for(@view.session, old store)
@@ -65,12 +83,21 @@ pub fn Execution.advance(edit self, edit store: Store, variables: Variables) -> 
   claim store.has_same_savepoints(@view.session, old store)
 
   // It only waits for the row that it needs next, and for the other session that holds it.
-  claim if succeeds and result is some(wait) {
+  claim if succeeds and result is some(:held(wait)) {
     store.blocker(@view.session, wait.row) == wait.holder
       and wait.row.table_id == @query.source.id
       and @targets.get(@next)?.first() == wait.row.key
       and not @query.is_plain_select()
   }
+
+  // It only gives way for a free row, to a session that's ahead of it in line.
+  claim if succeeds and result is some(:line(first, id)) {
+    store.holder(id) is none
+      and lines.is_behind(@view.session, first, id)
+      and not @query.is_plain_select()
+  }
+
+  claim has_jumped_no_line(@view.session, lines, old store, store)
 
   // A plain select gets just what it saw, and neither waits nor changes anything.
   claim if @query.is_plain_select() and old @next == 0 {
@@ -81,11 +108,16 @@ pub fn Execution.advance(edit self, edit store: Store, variables: Variables) -> 
   }
 
   while @targets.get(@next) is some(target) {
+    invariant has_jumped_no_line(@view.session, lines, old store, store)
+
     id = RowId { table_id: @query.source.id, key: target[0] }
     if @query.verb is :select(select) and not select.is_locking {
       @taken.push(target)
     } else if @wait_before(id, store) is some(wait) {
-      return wait
+      return :held(wait)
+    } else if not store.is_held_by(@view.session, id)
+        and lines.first_ahead_of(@view.session, id) is some(first) {
+      return :line(first, id)
     } else if @take_row(id, target, edit store, variables) is some(row) {
       @taken.push(row)
     } else {
@@ -137,6 +169,9 @@ fn Execution.take_row(
   claim store.differs_only_for(@view.session, old store)
   claim store.has_freed_nothing(@view.session, old store)
   claim store.has_same_savepoints(@view.session, old store)
+  claim every other: RowId {
+    other == id or store.hold(@view.session, other) == (old store).hold(@view.session, other)
+  }
 
   // What's taken is the session's own write, or else the newest committed version.
   claim if succeeds and result is not none and @query.verb is not :insert(_) {
@@ -172,7 +207,7 @@ fn Execution.take_row(
   newest
 }
 
-// Call this once `advance` has nothing to wait for.
+// Call this once `advance` meets no obstacle.
 pub fn Execution.finish(self, edit variables: Variables) -> Reply {
   require @next == @targets.size
 

@@ -31,14 +31,14 @@ fn Bench.start(
   )
 }
 
-fn Bench.advance(edit self, edit execution: Execution) -> Wait? {
-  execution.advance(edit @store, @variables)
+fn Bench.advance(edit self, edit execution: Execution) -> Obstacle? {
+  execution.advance(edit @store, Lines.new(), @variables)
 }
 
 fn Bench.run(edit self, session: SessionId, text: Str) -> Reply {
   var execution = @start(session, text)
-  wait = @advance(edit execution)
-  expect wait is none
+  obstacle = @advance(edit execution)
+  expect obstacle is none
   execution.finish(edit @variables)
 }
 
@@ -64,7 +64,7 @@ test "a query that waits keeps its earlier rows, and goes on with the newest ver
   var bench = Bench.new()
   _ = bench.run(ann, "update pairs set a = 25 where id = 2")
   var waiting = bench.start(bob, "update pairs set a = a + 1")
-  expect bench.advance(edit waiting) == Wait { holder: ann, row: row_id(2) }
+  expect bench.advance(edit waiting) == :held(Wait { holder: ann, row: row_id(2) })
   expect bench.store.holder(row_id(1)) == bob
 
   bench.store.commit(ann)

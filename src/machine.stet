@@ -1,7 +1,8 @@
 // Steps a script's sessions through one schedule, and records what happens.
-import ./execution { Execution, Reply, View }
+import ./execution { Execution, Reply, View, has_jumped_no_line }
 import ./expression { Scope, Variables }
 import ./fault { Fault }
+import ./lines { Lines }
 import ./query { Query }
 import ./script { Block, Schedule, Script, Statement, StepId }
 import ./store { RowId, SessionId, Snapshot, Store, has_no_repeats }
@@ -12,6 +13,7 @@ part machine_terms
 pub type Effect =
   | replied(Reply, passed_over: List<RowId>)
   | waits(Wait)
+  | gives_way(first: SessionId, row: RowId)
   | failed(Fault, lost: List<RowId>)
   | skipped
   | committed
@@ -20,7 +22,16 @@ pub type Effect =
   | branched(Bool)
   | done
 
-// One statement's turn. A statement that waits has another each time that it's resumed.
+// Returns the row that the statement stopped at, if it has to be resumed.
+fn Effect.needed_row(self) -> RowId? {
+  match self {
+    :waits(wait) => wait.row
+    :gives_way(_, row) => row
+    else => none
+  }
+}
+
+// One statement's turn. One that waits or gives way has another each time that it's resumed.
 pub data Event { step: StepId, statement: Frozen<Statement>, is_resumed: Bool, effect: Effect }
 
 // A transaction starts with the first statement after the last one ended.
@@ -30,10 +41,8 @@ type Progress {
   steps_started: Size = 0,
   // What's left of the current step, with the next statement last.
   todo: Block = [],
-  // How far that statement had got, if it had to wait.
+  // How far that statement had got, if it had to wait or give way.
   paused: Execution? = none,
-  // The event at which it first waited for the row that it needs. This is its place in line.
-  waiting_since: Size = 0,
   variables: Variables = Map(),
   transaction: Transaction = Transaction {},
 }
@@ -44,6 +53,7 @@ pub type Machine {
   pub readonly waits: Waits,
   pub readonly schedule: Schedule = [],
   pub readonly events: List<Event> = [],
+  lines: Lines = Lines.new(),
   sessions: List<Progress>,
 }
   claim @sessions.size == @script.sessions.size and @sessions.size == @store.session_count()
@@ -64,6 +74,7 @@ pub fn Machine.new(script: Script) -> Machine {
     and result.events.is_empty()
     and result.waits.by_waiter.is_empty()
   claim every progress in result.sessions { identical(progress, Progress {}) }
+  claim every session: SessionId { result.lines.row_of(session) is none }
   claim result.is_at_rest()
 
   count = script.sessions.size
@@ -97,8 +108,8 @@ pub fn Machine.ready_sessions(self) -> List<SessionId> {
   ready
 }
 
-// Runs the session's next step until it ends or blocks, and then does the same for the sessions
-// that it released. If the session is blocked already, this returns its wait.
+// Runs the session's next step, and the sessions that are released along the way, until each has
+// ended its step or is blocked. If the session is blocked already, this returns its wait.
 pub fn Machine.take_step(edit self, session: SessionId) -> Wait? {
   proved require @is_at_rest()
 
@@ -138,10 +149,11 @@ pub fn Machine.take_step(edit self, session: SessionId) -> Wait? {
 }
 
 // Runs a session until its step ends or it has to wait, and queues the sessions that it releases.
+// If it gives way, it stops there and is queued itself.
 fn Machine.run(edit self, session: SessionId, edit runnable: Deque<SessionId>) {
   proved require session < @sessions.size and @is_consistent()
 
-  claim @is_consistent() and not @can_go_on(session)
+  claim @is_consistent() and (not @can_go_on(session) or runnable.items().has(session))
   claim @has_run_only(session, old self)
   claim @has_queued_released(session, old self, (old runnable).items(), runnable.items())
 
@@ -151,6 +163,10 @@ fn Machine.run(edit self, session: SessionId, edit runnable: Deque<SessionId>) {
 
     released = @run_statement(session)
     enqueue(edit runnable, released)
+    if @events[@events.size - 1].effect is :gives_way(_, _) {
+      runnable.push_back(session)
+      return
+    }
   }
 }
 
@@ -171,6 +187,15 @@ fn Machine.run_statement(edit self, session: SessionId) -> List<SessionId> {
     and event.step.session == session
     and identical(@events, old @events + [event])
 
+  // A session is in line from when it waits or gives way, until its statement gets past that row.
+  claim match @events[@events.size - 1].effect {
+    :waits(wait) => @lines.has_lined_up(session, wait.row, old @lines)
+    :gives_way(_, row) => @lines.has_lined_up(session, row, old @lines)
+    else => @lines.row_of(session) is none
+  }
+
+  claim has_jumped_no_line(session, old @lines, old @store, @store)
+
   // A wait ends just when its holder lets go of the row, and those sessions are the ones returned.
   claim every waiter, wait in old @waits.by_waiter {
     is_freed = @store.hold(wait.holder, wait.row) is none
@@ -183,7 +208,7 @@ fn Machine.run_statement(edit self, session: SessionId) -> List<SessionId> {
   // They come in the order of their places in line.
   claim every later in 0..result.size {
     every earlier in 0..later {
-      @sessions[result[earlier]].waiting_since <= @sessions[result[later]].waiting_since
+      @lines.number(result[earlier]) <= @lines.number(result[later])
     }
   }
 
@@ -229,8 +254,9 @@ fn Machine.run_statement(edit self, session: SessionId) -> List<SessionId> {
       and @store.hold(session, wait.row) is none
   }
 
+  @lines.line_up(session, effect.needed_row())
   @events.push(Event { step, statement, is_resumed, effect })
-  if effect is :waits(_) {
+  if effect is :waits(_) | :gives_way(_, _) {
     @sessions[session].todo.push(statement)
     return []
   }
@@ -240,7 +266,7 @@ fn Machine.run_statement(edit self, session: SessionId) -> List<SessionId> {
     (old @waits.by_waiter).get(waiter)?.holder == session and effect.can_free_rows()
   }
 
-  released.sorted_by(waiter => @sessions[waiter].waiting_since)
+  released.sorted_by(waiter => @lines.number(waiter))
 }
 
 fn Machine.perform(edit self, session: SessionId, statement: Statement) -> Effect {
@@ -257,9 +283,9 @@ fn Machine.perform(edit self, session: SessionId, statement: Statement) -> Effec
       }
   }
 
-  claim if succeeds and result is :waits(wait) {
-    @store.hold(wait.holder, wait.row) is not none
-      and @sessions[session].may_run(session, statement)
+  claim if succeeds and result is :waits(wait) { @store.hold(wait.holder, wait.row) is not none }
+  claim if succeeds and result is :waits(_) | :gives_way(_, _) {
+    @sessions[session].may_run(session, statement)
   } else {
     @sessions[session].paused is none
   }
@@ -267,7 +293,7 @@ fn Machine.perform(edit self, session: SessionId, statement: Statement) -> Effec
   claim if succeeds and not result.can_free_rows() { @store.has_freed_nothing(session, old @store) }
 
   // Nobody takes a row while another session is ahead of it in line.
-  claim @has_jumped_no_line(session, old self)
+  claim has_jumped_no_line(session, @lines, old @store, @store) and identical(@lines, old @lines)
 
   claim if succeeds { result is not :failed(_, _) }
   claim if fails Fault.deadlock(circle) { (old self).leads_back_to(session, circle) }
@@ -370,22 +396,26 @@ fn Machine.perform_query(edit self, session: SessionId, query: Frozen<Query>) ->
   // It's only a deadlock if the query needs a row whose holder's waits lead back to this session.
   claim if fails Fault.deadlock(circle) {
     (old self).leads_back_to(session, circle)
-      and any Execution.advance(_, _, _) returned needed { needed?.holder == circle[0] }
+      and any Execution.advance(_, _, _, _) returned obstacle {
+        obstacle is some(:held(wait)) and wait.holder == circle[0]
+      }
   }
 
   view = @view(session)
   edit progress = @sessions[session]
-  awaited = progress.paused?.next_row()
   var execution = progress.paused.take() else Execution.new(query, view, @store, progress.variables)
-  wait = execution.advance(edit @store, progress.variables)
+  obstacle = execution.advance(edit @store, @lines, progress.variables)
     else return :replied(execution.finish(edit progress.variables), execution.passed_over)
 
-  if @waits.add(session, wait) is some(circle) { fail Fault.deadlock(circle) }
-  progress.paused = execution
+  if obstacle is :held(wait) and @waits.add(session, wait) is some(circle) {
+    fail Fault.deadlock(circle)
+  }
 
-  // A session that was released, but found the row taken again, keeps its place.
-  if awaited != wait.row { progress.waiting_since = @events.size }
-  :waits(wait)
+  progress.paused = execution
+  match obstacle {
+    :held(wait) => :waits(wait)
+    :line(first, row) => :gives_way(first, row)
+  }
 }
 
 // A query sees all that's committed, unless its transaction has one snapshot and has taken it.

@@ -27,6 +27,7 @@ fn Machine.play(edit self, session: SessionId) -> List<(SessionId, Effect)> {
 fn read(n: Int) -> Effect { :replied(:rows([[n]]), []) }
 const updated: Effect = :replied(:updated(1), [])
 fn waits_for(holder: SessionId, key: Int) -> Effect { :waits(Wait { holder, row: row_id(key) }) }
+fn gives_way(first: SessionId, key: Int) -> Effect { :gives_way(first, row_id(key)) }
 
 test "a snapshot lasts for a statement or for a transaction" {
   (isolation, second_read) = each(("statement", 11), ("transaction", 10))
@@ -159,12 +160,55 @@ test "a branch on a variable that was never set is a fault, and takes neither si
   expect machine.play(0) == [(0, :failed(:no_value("@n"), []))]
 }
 
-test "a released session waits again if the holder takes the row back in the same step" {
+test "a holder can't take its row back in the same step, ahead of a session that it released" {
   write = "update t set n = 0 where id = 1"
   script = script_of("statement", ["{write} | commit; {write}", "{write}; commit"])
   var machine = Machine.new(script)
   for session in [0, 1] { _ = machine.play(session) }
-  expect machine.play(0) == [(0, :committed), (0, updated), (1, waits_for(0, 1))]
+  expect machine.play(0)
+    == [(0, :committed), (0, gives_way(1, 1)), (1, updated), (1, :committed), (0, updated)]
+}
+
+test "each kind of write or lock gives way, but a plain select and a fault don't" {
+  (statement, expected) = each(
+    ("select n from t where id = 1 for update", gives_way(1, 1)),
+    ("delete from t where id = 1", gives_way(1, 1)),
+    ("insert into t values (2, 0)", gives_way(2, 2)),
+    ("select n from t where id = 1", read(11)),
+    ("insert into t values (1, 0)", Effect.failed(:duplicate_key(row_id(1)), [])),
+  )
+  script = script_of("statement", [
+    "update t set n = 11 where id = 1; delete from t where id = 2 | commit; {statement}",
+    "delete from t where id = 1; commit",
+    "delete from t where id = 2; commit",
+  ])
+  var machine = Machine.new(script)
+  for session in [0, 1, 2] { _ = machine.play(session) }
+  expect machine.play(0)[1] == (0, expected)
+}
+
+test "a write conflict is reported without giving way" {
+  set = "update t set n = 0 where id ="
+  script = script_of("transaction", [
+    "select n from t where id = 1 for update; {set} 2 | commit",
+    "{set} 1; {set} 2",
+    "{set} 2",
+  ])
+  var machine = Machine.new(script)
+  for session in [0, 1, 2] { _ = machine.play(session) }
+  expect machine.play(0)[2] == (1, :failed(:write_conflict(row_id(2)), [row_id(1)]))
+}
+
+test "a statement that gives way keeps its rows and its snapshot, and only then passes over" {
+  script = script_of("statement", [
+    "update t set n = 0 where id <= 2 | rollback; update t set n = n + 1",
+    "delete from t where id = 2; insert into t values (4, 40); commit; delete from t where id = 1",
+  ])
+  var machine = Machine.new(script)
+  for session in [0, 1] { _ = machine.play(session) }
+  turns = machine.play(0)
+  expect turns[1] == (0, gives_way(1, 2))
+  expect turns[5..] == [(1, waits_for(0, 1)), (0, :replied(:updated(2), [row_id(2)]))]
 }
 
 test "a session that has to wait again for the same row keeps its place in line" {
@@ -185,12 +229,20 @@ test "a session that has to wait again for the same row keeps its place in line"
 }
 
 // Reads the events as a user would, and checks that each session leaves the line for a row from its
-// front. Returns how many of them left somebody behind.
+// front, and only gives way to the one that's there. Returns how many left somebody behind.
 fn check_lines(events: [Event]) -> Size {
   var lines = Map<RowId, List<SessionId>>(), count: Size = 0
   for event in events {
     session = event.step.session
-    awaited: RowId? = if event.effect is :waits(wait) { wait.row } else { none }
+    awaited: RowId? = match event.effect {
+      :waits(wait) => wait.row
+      :gives_way(first, row) => {
+        expect lines[row][0] == first and first != session
+        row
+      }
+      else => none
+    }
+
     for row, edit line in lines {
       // These can end a wait while another session has the row, so from anywhere in the line.
       if event.effect is :failed(:deadlock(_) | :write_conflict(_), _) {

@@ -42,7 +42,7 @@ spec fn Machine.has_run_only(self, session: SessionId, before: Machine) -> Bool 
     and every at in before.events.size..@events.size { @events[at].step.session == session }
 }
 
-// The queue has gained just the other sessions whose waits have ended.
+// The queue has gained just the other sessions whose waits have ended, and perhaps this one.
 spec fn Machine.has_queued_released(
   self,
   session: SessionId,
@@ -51,7 +51,9 @@ spec fn Machine.has_queued_released(
   queue: [SessionId],
 ) -> Bool {
   (every other in was { queue.has(other) })
-    and (every other in queue { was.has(other) or @may_have_released(other, before) })
+    and (every other in queue {
+      was.has(other) or other == session or @may_have_released(other, before)
+    })
     and every other: SessionId {
       other == session
         or @waits.by_waiter.get(other) == before.waits.by_waiter.get(other)
@@ -59,8 +61,8 @@ spec fn Machine.has_queued_released(
     }
 }
 
-// This holds between statements: each wait is for a row's real holder, and a statement that had to
-// wait is the next that its session will run.
+// This holds between statements: each wait is for a row's real holder, and a statement that's
+// paused is the next that its session will run.
 pub spec fn Machine.is_consistent(self) -> Bool {
   (every waiter, wait in @waits.by_waiter {
     waiter < @sessions.size and @store.hold(wait.holder, wait.row) is not none
@@ -92,31 +94,16 @@ spec fn Machine.leaves_others(self, session: SessionId, before: Machine) -> Bool
     and every other in 0..@sessions.size { other == session or @has_not_moved(other, before) }
 }
 
-// The session has the same place, variables, snapshot, writes, locks and savepoints.
+// The session has the same progress, place in line, variables, snapshot, writes, locks and
+// savepoints.
 pub spec fn Machine.has_not_moved(self, session: SessionId, before: Machine) -> Bool {
   identical(@sessions.get(session), before.sessions.get(session))
+    and @lines.has_same_place(session, before.lines)
     and @store.has_same_work(session, before.store)
 }
 
 pub spec fn Effect.can_free_rows(self) -> Bool {
   self is :committed | :rolled_back(_) | :rolled_back_to(_, _) | :failed(_, _)
-}
-
-// `other` is in line for the row, and this session joined that line later, or isn't in it.
-spec fn Machine.is_behind(self, session: SessionId, other: SessionId, row: RowId) -> Bool {
-  own = @sessions.get(session) else return false
-  @sessions.get(other) is some(its)
-    and its.paused?.next_row() == row
-    and (own.paused?.next_row() != row or its.waiting_since < own.waiting_since)
-}
-
-// The session was behind nobody in line for any row that it has gained.
-spec fn Machine.has_jumped_no_line(self, session: SessionId, before: Machine) -> Bool {
-  every row: RowId, other: SessionId {
-    if before.store.hold(session, row) is none and @store.hold(session, row) is not none {
-      not before.is_behind(session, other, row)
-    }
-  }
 }
 
 // Each member waits for the next, from some other session round to this one.

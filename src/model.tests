@@ -42,7 +42,7 @@ pub type World {
   cells: Cells = Map.of(slots, slot => (slot, Cell { value: first_value(slot.source, slot.key) })),
   clients: List<Client>,
   waiting: List<Waiting> = [],
-  // Who has come to wait for each row and not yet had a turn at it, with the earliest first.
+  // Who has waited or given way for each row and not yet had a turn at it, with the earliest first.
   line: List<(Size, Slot)> = [],
   turns: List<Turn> = [],
 }
@@ -74,7 +74,7 @@ pub fn World.wait_of(self, id: Size) -> Text? {
 }
 
 pub fn World.outcome(self) -> List<Text> {
-  left_out = ["waits", "skipped", "true", "false", "ok"]
+  left_out = ["waits", "gives way", "skipped", "true", "false", "ok"]
   var lines = List<Text>()
   for id in 0..@clients.size {
     results = @turns
@@ -120,6 +120,7 @@ pub fn World.step(edit self, first: Size) {
       op = @clients[id].ops.remove(0)
       resumed = if @clients[id].underway is none { "" } else { "(resumed) " }
       answer = @perform(id, op) catch trouble {
+        @line.retain(((waiter, _)) => waiter != id)
         edit client = @clients[id]
         if trouble.text == "deadlock" { client.marks.clear() }
         client.has_failed = true
@@ -130,9 +131,11 @@ pub fn World.step(edit self, first: Size) {
       step = "s{id}_{@clients[id].steps_taken - 1}"
       statement = resumed + op.text().cut_text(" \{").0
       @turns.push(Turn { client: id, step, statement, answer })
-      awaited = @waiting.first_where(it => it.waiter == id)?.slot
-      @line.retain(((waiter, slot)) => waiter != id or awaited == slot)
-      if awaited is some(slot) { _ = @line.push_unique((id, slot)) }
+      if answer.text.starts_with("gives way") {
+        queue.push(id)
+        break
+      }
+
       for (waiter, slot) in @line {
         if @waiting.has(Waiting { waiter, holder: id, slot })
             and not @clients[id].log.any(entry => entry.slot == slot) {
@@ -255,15 +258,14 @@ fn World.query(edit self, id: Size, op: Op) -> Answer {
     is_stale = @clients[id].plan.has_one_snapshot and snapshot[slot].changes != @cells[slot].changes
     conflict = Trouble { text: "write conflict on {slot.name()}" }
     if is_stale and op is not :insert(_) { fail conflict }
-    if @clients.find_where(other => other.log.any(entry => entry.slot == slot)) is some(holder)
-        and holder != id {
+    owner = @clients.find_where(other => other.log.any(entry => entry.slot == slot))
+    if owner is some(holder) and holder != id {
       if @path(holder, id) is some(path) {
         fail Trouble { text: "deadlock", circle: " (s{id} waits for {path})" }
       }
 
       @waiting.push(Waiting { waiter: id, holder, slot })
-      @clients[id].underway = work
-      @clients[id].ops.insert(0, op)
+      @stand_in_line(id, slot, op, work)
       return Answer { text: "waits for s{holder} on {slot.name()}" }
     }
 
@@ -273,6 +275,12 @@ fn World.query(edit self, id: Size, op: Op) -> Answer {
     }
 
     if is_stale { fail conflict }
+    if owner is none and @line.first_where(it => it.1 == slot) is some((front, _)) and front != id {
+      @stand_in_line(id, slot, op, work)
+      return Answer { text: "gives way to s{front} on {slot.name()}" }
+    }
+
+    @line.retain(it => it != (id, slot))
     if @clients[id].entry_for(op, (slot, n), newest) is some(entry) {
       @clients[id].log.push(entry)
       work.got.push((slot, newest else n))
@@ -293,6 +301,12 @@ fn World.query(edit self, id: Size, op: Op) -> Answer {
   }
 
   Answer { text, detail: listing("; passes over ", slot => work.passed.has(slot)) }
+}
+
+fn World.stand_in_line(edit self, id: Size, slot: Slot, op: Op, work: Underway) {
+  _ = @line.push_unique((id, slot))
+  @clients[id].underway = work
+  @clients[id].ops.insert(0, op)
 }
 
 // Returns none if the row is gone, or no longer matches.

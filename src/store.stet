@@ -165,6 +165,10 @@ pub fn Store.holder(self, id: RowId) -> SessionId? {
   @drafts.find_where(draft => draft.holds.has(id))
 }
 
+pub fn Store.is_held_by(self, session: SessionId, id: RowId) -> Bool {
+  @drafts[session].holds.has(id)
+}
+
 pub fn Store.held_by(self, session: SessionId) -> List<RowId> {
   claim every id: RowId { result.has(id) == (@holder(id) == session) }
 

@@ -25,6 +25,8 @@ fn describe(script: Script, effect: Effect) -> Text {
   match effect {
     :replied(reply, passed_over) => wording.reply(reply) + aside(script, "passes over", passed_over)
     :waits(wait) => "waits {wording.wait(script, wait)}"
+    :gives_way(first, row) =>
+      "gives way to {script.sessions[first].name} on {wording.row_id(script, row)}"
     :failed(fault, lost) => "error: {wording.fault(script, fault)}{losses(script, lost)}"
     :skipped => "skipped, as the transaction has failed"
     :branched(holds) => "{holds}"

@@ -33,10 +33,15 @@ test "any schedule's transcript agrees with the plain model" (seed: Int) {
 }
 
 test "so does one where many sessions wait for the same rows" {
+  var lines = List<Text>()
   for seed in 0..2000 {
     var rng = random.new(seed)
     plans = List.filled_by(4 + rng.below(5), _ => crowding_plan(edit rng, 1 + rng.below(6)))
-    _ = compare_plans(plans, edit rng)
+    lines.append(compare_plans(plans, edit rng))
+  }
+
+  for kind in ["update t", "delete", "insert", "for update", "(resumed)"] {
+    expect lines.any(line => line.contains(kind) and line.contains("gives way"))
   }
 }
 

@@ -14,7 +14,7 @@ pub fn row_ids(script: Script, ids: [RowId]) -> Text {
   ids.sorted_by(id => (id.table_id, id.key)).map(id => row_id(script, id)).join(", ")
 }
 
-fn row_id(script: Script, id: RowId) -> Text { "{script.tables[id.table_id].name}[{id.key}]" }
+pub fn row_id(script: Script, id: RowId) -> Text { "{script.tables[id.table_id].name}[{id.key}]" }
 
 pub fn steps(script: Script, ids: [StepId]) -> Text {
   ids.map(id => script.step(id).name).join(" ")
