@@ -349,6 +349,51 @@ test "a resumed statement gives way at a later row, even to one who then passes 
   expect_report(script, expected)
 }
 
+test "inserting a key that's only locked is a duplicate at once, and closes no circle"
+    with scenarios {
+  script = """
+    table t (id, n) values (1, 0), (2, 0)
+    session a snapshot per statement \{
+      a1: select * from t where id = 1 for update
+      a2: update t set n = 1 where id = 2
+      a3: commit
+    }
+    session b snapshot per statement \{
+      b1: update t set n = 2 where id = 2
+      b2: insert into t values (1, 9)
+      b3: commit
+    }
+    session c snapshot per statement \{
+      c1: insert into t values (2, 9); commit
+    }
+    schedule a1 b1 b2 a2 c1 a3 b3
+    """
+  expected = """
+    Schedule 1: a1 b1 b2 a2 c1 a3 b3
+      a1  a  select * from t where id = 1 for update -> read (1, 0)
+      b1  b  update t set n = 2 where id = 2 -> updated 1 row
+      b2  b  insert into t values (1, 9) -> error: duplicate key t[1]; loses its writes to t[2]
+      a2  a  update t set n = 1 where id = 2 -> updated 1 row
+      c1  c  insert into t values (2, 9) -> waits for a on t[2]
+      a3  a  commit -> committed
+      c1  c  (resumed) insert into t values (2, 9) -> error: duplicate key t[2]
+      c1  c  commit -> rolled back
+      b3  b  commit -> rolled back
+      final t: (1, 0), (2, 1)
+
+    Outcome 1, from 1 schedule
+      a: a1 read (1, 0); a2 updated 1 row; a3 committed
+      b: b1 updated 1 row; b2 error: duplicate key t[1]; b3 rolled back
+      c: c1 error: duplicate key t[2]; c1 rolled back
+      final t: (1, 0), (2, 1)
+      Schedule 1: a1 b1 b2 a2 c1 a3 b3
+
+    Listed 1 schedule: 1 outcome.
+
+    """
+  expect_report(script, expected)
+}
+
 fn random_transcripts(edit rng: random.Rng) -> Text { ["all", "first", "off"][rng.below(3)] }
 
 // Enumerates a random script, up to a limit that's often at its last schedule. Returns the report.
