@@ -139,6 +139,16 @@ fn Execution.wait_before(self, id: RowId, store: Store) -> Wait? {
     not store.is_changed_since(id, @view.snapshot)
   }
 
+  // An insert waits for another session's pending write. Otherwise a key that's in use is a
+  // duplicate, and no other key is.
+  spec is_in_doubt =
+    store.blocker(@view.session, id) is some(other) and store.hold(other, id) is some(:written(_))
+  claim if @query.verb is :insert(_) {
+    (not is_in_doubt or (succeeds and result is not none))
+      and (fails Fault.duplicate_key(_))
+        == (not is_in_doubt and store.visible(@view.session, id, store.now) is not none)
+  }
+
   blocker = store.blocker(@view.session, id)
   if @query.verb is :insert(_) {
     // Whether the key is free depends on how its holder ends.

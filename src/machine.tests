@@ -228,6 +228,45 @@ test "a session that has to wait again for the same row keeps its place in line"
   expect machine.play(1) == [(1, :committed), (3, updated), (2, waits_for(3, 1))]
 }
 
+test "an insert waits for a key's holder just if it has a pending write, even when it's resumed" {
+  lock = "select n from t where id = 1 for update"
+  write = "update t set n = n where id = 1"
+  (holding, is_pending) = each(
+    ("{lock}", false),
+    ("{lock}; update t set n = 0 where id = 2", false),
+    ("{lock}; savepoint s; {write}; rollback to s", false),
+    ("{write}", true),
+    ("{write}; {lock}", true),
+    ("{lock}; delete from t", true),
+  )
+  script = script_of(each("statement", "transaction"), [
+    holding,
+    "insert into t values (1, 0)",
+    "{write} | rollback",
+  ])
+  order: List<SessionId> = if each(true, false) { [0, 1] } else { [2, 0, 1, 2] }
+  var machine = Machine.new(script)
+  for session in order { _ = machine.play(session) }
+  expected: Effect = if is_pending {
+    waits_for(0, 1)
+  } else {
+    :failed(:duplicate_key(row_id(1)), [])
+  }
+
+  expect machine.events.last()?.effect == expected
+}
+
+test "an insert that waits isn't released when the write is undone, if the row stays locked" {
+  script = script_of("statement", [
+    "select n from t for update; savepoint s; delete from t where id = 1 | rollback to s | commit",
+    "insert into t values (1, 0)",
+  ])
+  var machine = Machine.new(script)
+  for session in [0, 1] { _ = machine.play(session) }
+  expect machine.play(0) == [(0, :rolled_back_to("s", [row_id(1)]))]
+  expect machine.play(0) == [(0, :committed), (1, :failed(:duplicate_key(row_id(1)), []))]
+}
+
 // Reads the events as a user would, and checks that each session leaves the line for a row from its
 // front, and only gives way to the one that's there. Returns how many left somebody behind.
 fn check_lines(events: [Event]) -> Size {
