@@ -96,7 +96,7 @@ A schedule takes each session's steps in order, and may leave out its last ones.
 - **Lines.** A session is in line for a row from when it first waits or gives way for it, until its statement takes that row, passes over it or fails. Being released keeps its place, and a newcomer is last.
 - **Giving way.** A write or a `for update` that comes to a free row gives way if another session is ahead of it in line. The transcript names the first in line, as in `-> gives way to ann on t[2]`. The statement keeps its snapshot and its rows, and goes to the back of the released sessions. It resumes at that row before the schedule's next step, and may then pass over the row or have to wait. A write conflict or a duplicate key is reported at once, without giving way. Giving way isn't a wait, and closes no circle.
 - **A row that changed after the snapshot.** With a snapshot per statement, a write or a lock takes the newest version, or passes over the row if that's deleted or no longer matches. With a snapshot per transaction, it's a write conflict.
-- **Inserts** wait for whoever holds the key, and then fail if the key is in use, whether or not their snapshot shows it.
+- **Inserts** wait for a session that has a pending write to the key, until it lets go of the row. Otherwise they fail at once if the key is in use, even if it's locked or their snapshot doesn't show it.
 - **Errors** undo the work since the latest savepoint, or all of it if there's none, and leave the transaction failed. Statements are then skipped, apart from `if`, `rollback`, `rollback to`, which recovers, and `commit`, which rolls back.
 - **Deadlocks.** The session whose wait would close a circle is aborted. It loses all its work and its savepoints, and the others go on.
 - **Endings.** A listed schedule that gives a step to a blocked session stops there, as impossible. An enumerated one ends when no session can take a step. The report says who still holds or waits for a row, and the final rows are the committed ones.
@@ -109,8 +109,9 @@ These are proved for every parsed script, of runs that end without a panic. `ste
 - A select, an update or a delete starts from such a scan, at the newest snapshot or, with one per transaction, at the one that its first query took. A plain select's reply is made from that scan alone, and it never waits.
 - A write changes nothing that another session reads. Only a commit publishes anything, and it publishes just its own session's writes. It changes nothing that an older snapshot shows.
 - A row is only written or locked if nobody else holds it and, with a snapshot per transaction, that snapshot shows it as it's now committed. Two sessions never hold the same row.
+- The check that's made of an insert's key has it wait for another session's pending write. If there's none, it reports a duplicate just if the key is in use, whoever has locked it.
 
-Only tested: filters, arithmetic and totals, the values that an update or an insert writes, that each matching row gets one turn, under the right key, which rows are passed over, and that no write conflict or duplicate key is reported wrongly.
+Only tested: filters, arithmetic and totals, the values that an update or an insert writes, that each matching row gets one turn, under the right key, which rows are passed over, that a locked key is always in use, that these errors come before giving way, and that no write conflict is reported wrongly.
 
 **Rollbacks**
 - A commit or a rollback leaves the session with no write, lock or savepoint. `rollback to` restores the writes and locks of the newest savepoint with that name. An error other than a deadlock restores those of the latest savepoint, or none. Either kind of rollback recovers a failed transaction. No rollback or error touches committed rows or another session's work.

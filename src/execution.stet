@@ -151,8 +151,11 @@ fn Execution.wait_before(self, id: RowId, store: Store) -> Wait? {
 
   blocker = store.blocker(@view.session, id)
   if @query.verb is :insert(_) {
-    // Whether the key is free depends on how its holder ends.
-    if blocker is some(holder) { return Wait { holder, row: id } }
+    // Whether the key is free depends on what becomes of a pending write, but not of a lock.
+    if blocker is some(holder) and store.is_written_by(holder, id) {
+      return Wait { holder, row: id }
+    }
+
     if store.read(@view.session, id, store.now) is not none { fail Fault.duplicate_key(id) }
   }
 

@@ -259,7 +259,9 @@ fn World.query(edit self, id: Size, op: Op) -> Answer {
     conflict = Trouble { text: "write conflict on {slot.name()}" }
     if is_stale and op is not :insert(_) { fail conflict }
     owner = @clients.find_where(other => other.log.any(entry => entry.slot == slot))
+    duplicate = Trouble { text: "duplicate key {slot.name()}" }
     if owner is some(holder) and holder != id {
+      if op is :insert(_) and @clients[holder].last_write(slot) is none { fail duplicate }
       if @path(holder, id) is some(path) {
         fail Trouble { text: "deadlock", circle: " (s{id} waits for {path})" }
       }
@@ -270,10 +272,7 @@ fn World.query(edit self, id: Size, op: Op) -> Answer {
     }
 
     newest = @clients[id].sees(@cells, slot)
-    if op is :insert(_) and newest is not none {
-      fail Trouble { text: "duplicate key {slot.name()}" }
-    }
-
+    if op is :insert(_) and newest is not none { fail duplicate }
     if is_stale { fail conflict }
     if owner is none and @line.first_where(it => it.1 == slot) is some((front, _)) and front != id {
       @stand_in_line(id, slot, op, work)

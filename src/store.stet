@@ -169,6 +169,10 @@ pub fn Store.is_held_by(self, session: SessionId, id: RowId) -> Bool {
   @drafts[session].holds.has(id)
 }
 
+pub fn Store.is_written_by(self, session: SessionId, id: RowId) -> Bool {
+  @drafts[session].holds.get(id) is some(:written(_))
+}
+
 pub fn Store.held_by(self, session: SessionId) -> List<RowId> {
   claim every id: RowId { result.has(id) == (@holder(id) == session) }
 
