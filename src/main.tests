@@ -394,6 +394,43 @@ test "inserting a key that's only locked is a duplicate at once, and closes no c
   expect_report(script, expected)
 }
 
+test "a row that was never committed is no write conflict, but a deleted one is" with scenarios {
+  script = """
+    table t (id, n) values (1, 0)
+    session a snapshot per transaction \{
+      a1: select * from t
+      a2: insert into t values (5, 1); savepoint s; insert into t values (1, 1); rollback to s; commit
+    }
+    session b snapshot per statement \{
+      b1: insert into t values (5, 2); delete from t; commit
+    }
+    schedule a1 b1 a2
+    """
+  expected = """
+    Schedule 1: a1 b1 a2
+      a1  a  select * from t -> read (1, 0)
+      b1  b  insert into t values (5, 2) -> inserted 1 row
+      b1  b  delete from t -> deleted 2 rows
+      b1  b  commit -> committed
+      a2  a  insert into t values (5, 1) -> inserted 1 row
+      a2  a  savepoint s -> ok
+      a2  a  insert into t values (1, 1) -> error: write conflict on t[1]
+      a2  a  rollback to s -> back at s
+      a2  a  commit -> committed
+      final t: (5, 1)
+
+    Outcome 1, from 1 schedule
+      a: a1 read (1, 0); a2 inserted 1 row; a2 error: write conflict on t[1]; a2 back at s; a2 committed
+      b: b1 inserted 1 row; b1 deleted 2 rows; b1 committed
+      final t: (5, 1)
+      Schedule 1: a1 b1 a2
+
+    Listed 1 schedule: 1 outcome.
+
+    """
+  expect_report(script, expected)
+}
+
 fn random_transcripts(edit rng: random.Rng) -> Text { ["all", "first", "off"][rng.below(3)] }
 
 // Enumerates a random script, up to a limit that's often at its last schedule. Returns the report.
