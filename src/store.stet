@@ -265,6 +265,15 @@ pub fn Store.commit(edit self, session: SessionId) {
     @committed(id, @now) == (old self).read(session, id, old @now)
   }
 
+  // It changes just the keys that the session wrote, and that have a committed row before or after.
+  claim every id: RowId, snapshot: Snapshot {
+    is_changed = (old self).hold(session, id) is some(:written(_))
+      and ((old self).committed(id, old @now) is not none or @committed(id, @now) is not none)
+    if snapshot <= old @now {
+      @is_changed_since(id, snapshot) == (is_changed or (old self).is_changed_since(id, snapshot))
+    }
+  }
+
   claim every id: RowId { @holder(id) != session }
 
   draft = replace(edit @drafts[session], Draft {})

@@ -32,6 +32,24 @@ test "an old snapshot still shows a row that has been deleted" {
   expect not store.is_changed_since(second, store.now)
 }
 
+test "a commit changes a key that it wrote, unless there's no row before or after" (
+  transactions: List<List<Bool>>,
+) {
+  id = each(first, second)
+  var store = one_row(), has_row = id == second
+  for writes in transactions {
+    before = store.now
+    had_row = has_row
+    for is_kept in writes {
+      store.write(ann, id, if is_kept { [id.key, 20] } else { none })
+      has_row = is_kept
+    }
+
+    store.commit(ann)
+    expect store.is_changed_since(id, before) == (not writes.is_empty() and (had_row or has_row))
+  }
+}
+
 test "a lock blocks others, but changes nothing" {
   var store = one_row()
   store.lock(ann, second)
