@@ -9,7 +9,7 @@ SPEC.md is a brief. Where it's silent, the model follows PostgreSQL's read commi
 - **Is a write lost if undoing it changes nothing?** "Loses its writes to" leaves out a row that the session had already written at the savepoint, with the values that it has now. It names any other row that was written since, even with its committed values.
 - **Should reused keys behave as in PostgreSQL?** Two cases differ from how it's understood to work, though none was run on it.
   - A row is known by its key. A statement that waits while its row is deleted and inserted again goes on with the new row, where PostgreSQL would pass over it.
-  - With a snapshot per transaction, inserting a key whose deletion was committed after the snapshot is a write conflict, even if the same transaction inserted and deleted it. PostgreSQL would allow the insert.
+  - With a snapshot per transaction, inserting a key whose committed row was deleted after the snapshot is a write conflict. PostgreSQL would allow the insert.
 
 ## Rules that must always hold
 1. A session sees its own writes, and never another's uncommitted ones.

@@ -95,7 +95,7 @@ A schedule takes each session's steps in order, and may leave out its last ones.
 - **Steps.** A step runs until it ends, or has to wait or give way. Then the sessions that it released go on with their steps, in the order that they were released, and for one row in the order of its line.
 - **Lines.** A session is in line for a row from when it first waits or gives way for it, until its statement takes that row, passes over it or fails. Being released keeps its place, and a newcomer is last.
 - **Giving way.** A write or a `for update` that comes to a free row gives way if another session is ahead of it in line. The transcript names the first in line, as in `-> gives way to ann on t[2]`. The statement keeps its snapshot and its rows, and goes to the back of the released sessions. It resumes at that row before the schedule's next step, and may then pass over the row or have to wait. A write conflict or a duplicate key is reported at once, without giving way. Giving way isn't a wait, and closes no circle.
-- **A row that changed after the snapshot.** With a snapshot per statement, a write or a lock takes the newest version, or passes over the row if that's deleted or no longer matches. With a snapshot per transaction, it's a write conflict.
+- **A row that changed after the snapshot.** With a snapshot per statement, a write or a lock takes the newest version, or passes over the row if that's deleted or no longer matches. With a snapshot per transaction, it's a write conflict. A commit doesn't change a key that has no committed row either before or after it.
 - **Inserts** wait for a session that has a pending write to the key, until it lets go of the row. Otherwise they fail at once if the key is in use, even if it's locked or their snapshot doesn't show it.
 - **Errors** undo the work since the latest savepoint, or all of it if there's none, and leave the transaction failed. Statements are then skipped, apart from `if`, `rollback`, `rollback to`, which recovers, and `commit`, which rolls back.
 - **Deadlocks.** The session whose wait would close a circle is aborted. It loses all its work and its savepoints, and the others go on.
@@ -107,7 +107,7 @@ These are proved for every parsed script, of runs that end without a panic. `ste
 **What a session sees**
 - A scan gives a table's rows once each, in key order: the session's own writes, and otherwise what had been committed at the snapshot. The final rows are just the committed ones.
 - A select, an update or a delete starts from such a scan, at the newest snapshot or, with one per transaction, at the one that its first query took. A plain select's reply is made from that scan alone, and it never waits.
-- A write changes nothing that another session reads. Only a commit publishes anything, and it publishes just its own session's writes. It changes nothing that an older snapshot shows.
+- A write changes nothing that another session reads. Only a commit publishes anything, and it publishes just its own session's writes. It changes nothing that an older snapshot shows. It marks a key as changed just if the session wrote it, and it has a committed row before or after.
 - A row is only written or locked if nobody else holds it and, with a snapshot per transaction, that snapshot shows it as it's now committed. Two sessions never hold the same row.
 - The check that's made of an insert's key has it wait for another session's pending write. If there's none, it reports a duplicate just if the key is in use, whoever has locked it.
 

@@ -2,7 +2,7 @@
 // two tables with a few keys. A snapshot is a copy of both, and savepoints are marks in a log.
 import ./random_script { Op, Output, Plan, Rows, Slot, Table, Value, Variable, slots }
 
-// `changes` counts the commits that wrote the row.
+// `changes` counts the commits that wrote the row, apart from those that found none and left none.
 type Cell { value: Int?, changes: Int = 0 }
 type Cells = Map<Slot, Cell>
 type Entry { slot: Slot, is_write: Bool, value: Int? }
@@ -156,10 +156,10 @@ fn World.perform(edit self, id: Size, op: Op) -> Answer {
       answer = Answer { text: "rolled back", detail: client.go_back() }
     }
 
-    for entry in client.log {
-      if entry.is_write {
-        @cells[entry.slot] = Cell { value: entry.value, changes: @cells[entry.slot].changes + 1 }
-      }
+    for slot, edit cell in @cells {
+      entry = client.last_write(slot) else continue
+      if cell.value is none and entry.value is none { continue }
+      cell = Cell { value: entry.value, changes: cell.changes + 1 }
     }
 
     client = Client { ..client, log: [], marks: [], snapshot: none, has_failed: false }

@@ -279,7 +279,17 @@ pub fn Store.commit(edit self, session: SessionId) {
   draft = replace(edit @drafts[session], Draft {})
   @now += 1
   for id, hold in draft.holds {
-    if hold is :written(row) {
+    invariant every key: RowId {
+      if not _rest.has(key)
+          and draft.holds.get(key) is some(:written(kept))
+          and (kept is not none or (old self).committed(key, old @now) is not none) {
+        @versions.get(key)?.last() == Version { committed_at: @now, row: kept }
+      } else {
+        @versions.get(key) == (old @versions).get(key)
+      }
+    }
+
+    if hold is :written(row) and (row is not none or @committed(id, @now) is not none) {
       @versions.get_or_insert(id, []).push(Version { committed_at: @now, row })
     }
   }
