@@ -431,6 +431,51 @@ test "a row that was never committed is no write conflict, but a deleted one is"
   expect_report(script, expected)
 }
 
+test "'rollback savepoint' is refused, since it would drop the whole transaction" with scenarios {
+  script = """
+    table t (id, n) values (1, 0), (2, 0)
+    session a snapshot per statement \{ a1: update t set n = 1 where id = 1; savepoint s; update t set n = 2 where id = 2; rollback savepoint s; commit }
+    """
+  with_script(script, () => {
+    message =
+      "script:2:119: did you mean 'rollback to'? For a whole rollback, put ';' before 'savepoint'"
+    expect run_command("script")
+      == CommandResult { exit_code: 2, stderr: "interleave: {message}\n" }
+  })
+}
+
+test "a ';' or a line break keeps a rollback and a savepoint apart" with scenarios {
+  script = """
+    table t (id, n) values (1, 0)
+    session a snapshot per statement \{
+      a1: update t set n = n + 1 where id = 1; rollback; savepoint s
+      a2: update t set n = n + 2 where id = 1; rollback
+          savepoint s; update t set n = n + 4 where id = 1; commit
+    }
+    """
+  expected = """
+    Schedule 1: a1 a2
+      a1  a  update t set n = n + 1 where id = 1 -> updated 1 row
+      a1  a  rollback -> rolled back; loses its writes to t[1]
+      a1  a  savepoint s -> ok
+      a2  a  update t set n = n + 2 where id = 1 -> updated 1 row
+      a2  a  rollback -> rolled back; loses its writes to t[1]
+      a2  a  savepoint s -> ok
+      a2  a  update t set n = n + 4 where id = 1 -> updated 1 row
+      a2  a  commit -> committed
+      final t: (1, 4)
+
+    Outcome 1, from 1 schedule
+      a: a1 updated 1 row; a1 rolled back; a2 updated 1 row; a2 rolled back; a2 updated 1 row; a2 committed
+      final t: (1, 4)
+      Schedule 1: a1 a2
+
+    Enumerated 1 schedule, which is all of them: 1 outcome.
+
+    """
+  expect_report(script, expected)
+}
+
 fn random_transcripts(edit rng: random.Rng) -> Text { ["all", "first", "off"][rng.below(3)] }
 
 // Enumerates a random script, up to a limit that's often at its last schedule. Returns the report.
