@@ -77,3 +77,28 @@ test "an SQL comment isn't taken for arithmetic" {
   expect mistake_after("id=1", "id=1 -- 2") == "7:31: a comment starts with '#', and not '--'"
   expect mistake_after("# a comment", "# -- a comment") == "none"
 }
+
+const gaps: List<Text> = ["", " ", "\t", "\r", "\n", "\r\n", "# to; savepoint\n"]
+
+test "'savepoint' can only follow 'rollback' after a ';' or a line break" {
+  gap = "{each(gaps)}{each(" ", ";")}{each(gaps)}"
+  pair = "{each("rollback", "RollBack")}{gap}{each("savepoint", "SAVEPOINT")} s"
+  (before, after) = each(("", ""), ("commit ", "; commit"), ("if failed \{} else \{ ", " }"))
+  found = mistake_after("COMMIT", before + pair + after)
+  if gap.contains(";") or gap.contains("\n") {
+    expect found == "none"
+  } else {
+    expect found.starts_with("9:{7 + before.size}: ") and found.contains("'rollback to'")
+  }
+}
+
+test "other lines may have both words" {
+  line = each(
+    "rollback to savepoint s",
+    "rollback to s savepoint s",
+    "if failed \{ rollback } savepoint s",
+    "rollback savepoints: savepoint s",
+    "rollback # savepoint s",
+  )
+  expect mistake_after("COMMIT", line) == "none"
+}
