@@ -28,7 +28,6 @@ SPEC.md is a brief. Where it's silent, the model follows PostgreSQL's read commi
 - Division rounds toward zero. Overflow and division by zero are errors of the session. The sum of no rows is 0.
 - An impossible schedule has no outcome, and its transcript is printed even with `--transcripts off`. `--limit` doesn't apply to listed schedules.
 - Keywords can't be names, apart from `snapshot`, `per`, `statement`, `transaction`, `count` and `sum`. Steps' names are unique across the script.
-- `--` is refused outside a comment, since it isn't one here. A comment runs to the next LF, and a CR alone doesn't end it.
-- `rollback savepoint s`, without `to`, is two statements: a whole rollback, and a new savepoint.
+- `--` is refused outside a comment, since it isn't one here. A line runs to the next LF, so a CR alone doesn't end a comment, or separate `rollback` from `savepoint`.
 - A select, an update or a delete reads its whole table, even for one key, so its time grows with the table.
 - Parentheses and branches nest to about 200 levels, where each `else if` counts as one.

@@ -66,7 +66,7 @@ Listed 2 schedules: 2 outcomes.
 It exits with 1 if a listed schedule is impossible, 2 for a mistake in the script or the command line, and 3 if output was lost. A session's errors are results, so they exit with 0.
 
 ## Scripts
-Declare each table and step before it's used. Keywords can be in any case, line breaks and the `;` after a statement are optional, and `#` starts a comment.
+Declare each table and step before it's used. Keywords can be in any case, line breaks and the `;` after a statement are optional, and `#` starts a comment. The exception is that a `savepoint` right after a `rollback` needs a `;` or a line break before it, so `rollback savepoint s` is refused as a `rollback to` that lacks its `to`.
 
     table NAME (KEY, COLUMN, ...) [values (1, 2, ...), ...]
     session NAME snapshot per statement|transaction { STEP: STATEMENT... STEP: ... }

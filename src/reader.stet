@@ -29,6 +29,13 @@ pub fn Reader.offset(edit self) -> Size {
 
 pub fn Reader.is_at_end(edit self) -> Bool { @scanner.skip_to_token() is none }
 
+// Returns whether the next token is on a later line than the last one that was read.
+pub fn Reader.is_at_line_break(self) -> Bool {
+  var ahead = copy @scanner
+  _ = ahead.skip_to_token()
+  ahead.text_since(@scanner.offset()).has('\n')
+}
+
 pub fn Reader.error_at(self, offset: Size, message: Str) -> scan.ParseError {
   @scanner.error_at(offset, message)
 }

@@ -172,6 +172,13 @@ fn Parser.parse_action(edit self) -> Action? {
   if @input.is_at("savepoint") { return :savepoint(@parse_savepoint_name()) }
   if @input.eat("release") { return :release(@parse_savepoint_name()) }
   if @input.eat("rollback") {
+    if @input.is_at("savepoint") and not @input.is_at_line_break() {
+      fail @input.error_at(
+        start,
+        "did you mean 'rollback to'? For a whole rollback, put ';' before 'savepoint'",
+      )
+    }
+
     return if @input.eat("to") { :rollback_to(@parse_savepoint_name()) } else { :rollback }
   }
 
