@@ -267,6 +267,22 @@ test "an insert that waits isn't released when the write is undone, if the row s
   expect machine.play(0) == [(0, :committed), (1, :failed(:duplicate_key(row_id(1)), []))]
 }
 
+test "a resumed insert reports a locked key from the middle of its line, and the rest keep their order" {
+  write = "update t set n = 0 where id = 1"
+  script = script_of("statement", [
+    "{write} | commit",
+    "select n from t where id = 1 for update | commit",
+    write,
+    "insert into t values (1, 0)",
+    write,
+  ])
+  var machine = Machine.new(script)
+  for session in 0..5 { _ = machine.play(session) }
+  expect machine.play(0)[2..]
+    == [(2, waits_for(1, 1)), (3, :failed(:duplicate_key(row_id(1)), [])), (4, waits_for(1, 1))]
+  expect machine.play(1) == [(1, :committed), (2, updated), (4, waits_for(2, 1))]
+}
+
 // Reads the events as a user would, and checks that each session leaves the line for a row from its
 // front, and only gives way to the one that's there. Returns how many left somebody behind.
 fn check_lines(events: [Event]) -> Size {
@@ -284,7 +300,8 @@ fn check_lines(events: [Event]) -> Size {
 
     for row, edit line in lines {
       // These can end a wait while another session has the row, so from anywhere in the line.
-      if event.effect is :failed(:deadlock(_) | :write_conflict(_), _) {
+      if event.effect is :failed(:deadlock(_) | :write_conflict(_), _)
+          or (event.effect is :failed(:duplicate_key(key), _) and key == row) {
         line.retain(other => other != session)
       }
 
