@@ -64,3 +64,21 @@ awk 'BEGIN {
 "$PROGRAM" circle > out
 [ "$(grep -c -- '-> error: deadlock' out)" -eq 1 ]
 [ "$(grep -c -- '-> committed' out)" -eq 499 ]
+
+# Many sessions in one line, each of which frees the row and at once needs it again.
+awk 'BEGIN {
+  n = 1000
+  print "table t (id, n) values (1, 0)"
+  print "session holder snapshot per statement { hold: update t set n = 0  free: commit }"
+  for (i = 0; i < n; i++) {
+    printf "session s%d snapshot per statement { a%d:\n", i, i
+    for (round = 0; round < 50; round++) print "update t set n = n + 1; commit"
+    print "}"
+  }
+  printf "schedule hold"
+  for (i = 0; i < n; i++) printf " a%d", i
+  print " free"
+}' > line
+"$PROGRAM" line > out
+expect_text 'final t: (1, 50000)'
+[ "$(grep -c -- '-> gives way' out)" -eq 49000 ]
