@@ -1,15 +1,7 @@
 # Notes
 
 ## Open questions
-SPEC.md is a brief. Where it's silent, the model follows PostgreSQL's read committed and repeatable read, as far as a small model can. These choices are the likeliest to need the owner's word.
-
-- **Which member of a circle is aborted?** The one whose wait would close it. It loses its whole transaction, even if it has savepoints.
-- **What if a listed schedule names a step of a blocked session?** The schedule stops there and is reported as impossible. The step isn't put off until later, since that would run an order that nobody listed.
-- **What is an outcome?** What each session got back, how it was left, and the committed rows. Who waited along the way is in the transcript, but doesn't split outcomes.
-- **Is a write lost if undoing it changes nothing?** "Loses its writes to" leaves out a row that the session had already written at the savepoint, with the values that it has now. It names any other row that was written since, even with its committed values.
-- **Should reused keys behave as in PostgreSQL?** Two cases differ from how it's understood to work, though none was run on it.
-  - A row is known by its key. A statement that waits while its row is deleted and inserted again goes on with the new row, where PostgreSQL would pass over it.
-  - With a snapshot per transaction, inserting a key whose committed row was deleted after the snapshot is a write conflict. PostgreSQL would allow the insert.
+- **Should a deadlock's victim be kept from rows that nobody is in line for yet?** It isn't. A victim that retries at once takes such a row back, and only then gives way at the one that the other member waited for. If the other member goes on to need the first row, that's a new circle, which aborts whichever of them closes it.
 
 ## Rules that must always hold
 1. A session sees its own writes, and never another's uncommitted ones.
@@ -24,7 +16,7 @@ SPEC.md is a brief. Where it's silent, the model follows PostgreSQL's read commi
 ## Other rules
 - Sessions that one statement releases run in the order that they joined their lines, by waiting or giving way, even if the rows differ.
 - A savepoint's name that's used twice means the newer one. Releasing one, or going back to it, forgets those set after it.
-- A select that fails or is skipped leaves its variables as they were. Using one that has no value is an error, and an `if` that does so takes neither side. It isn't used if no row needs it, or if an `and` or an `or` is already decided. A variable that `into` names twice gets the later value.
+- A select that fails or is skipped leaves its variables as they were. Using one that has no value is an error of the session, and an `if` that does so takes neither side. It isn't used if no row needs it, or if an `and` or an `or` is already decided. A variable that `into` names twice gets the later value.
 - Division rounds toward zero. Overflow and division by zero are errors of the session. The sum of no rows is 0.
 - An impossible schedule has no outcome, and its transcript is printed even with `--transcripts off`. `--limit` doesn't apply to listed schedules.
 - Keywords can't be names, apart from `snapshot`, `per`, `statement`, `transaction`, `count` and `sum`. Steps' names are unique across the script.

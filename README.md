@@ -66,7 +66,7 @@ Listed 2 schedules: 2 outcomes.
 It exits with 1 if a listed schedule is impossible, 2 for a mistake in the script or the command line, and 3 if output was lost. A session's errors are results, so they exit with 0.
 
 ## Scripts
-Declare each table and step before it's used. Keywords can be in any case, line breaks and the `;` after a statement are optional, and `#` starts a comment. The exception is that a `savepoint` right after a `rollback` needs a `;` or a line break before it, so `rollback savepoint s` is refused as a `rollback to` that lacks its `to`.
+Declare each table and step before it's used. Keywords can be in any case, but names are case-sensitive. Line breaks and the `;` after a statement are optional, except that a `savepoint` right after a `rollback` needs a `;` or a line break before it, so `rollback savepoint s` is refused as a `rollback to` that lacks its `to`. A comment starts with `#`.
 
     table NAME (KEY, COLUMN, ...) [values (1, 2, ...), ...]
     session NAME snapshot per statement|transaction { STEP: STATEMENT... STEP: ... }
@@ -87,19 +87,28 @@ A schedule takes each session's steps in order, and may leave out its last ones.
 
 - Values are 64-bit integers, with `+ - * / %` and no null. A select can list `count(*)` and `sum(VALUE)` instead of values. Rows come in the order of their keys, and a key can't be updated.
 - Conditions use `= <> != < <= > >=`, `and`, `or` and `not`. In an `if`, `failed` says whether the transaction has failed.
-- `into` needs exactly one row. Variables belong to their session, and outlast a rollback.
+- `into` needs exactly one row. Variables belong to their session, and outlast a rollback. Using one that no earlier select of the session sets is a mistake in the script.
 
 ## The model
+It follows PostgreSQL's read committed and repeatable read, as far as a small model can.
+
 - **Transactions.** There's no `begin` and no autocommit. A transaction runs from a session's first statement to its `commit` or `rollback`, and then another starts. A snapshot per transaction is taken at its first select, insert, update or delete.
 - **Locks.** Writes and `for update` lock their rows one at a time, in key order or as an insert lists them, until the transaction ends or goes back to an earlier savepoint. A plain select never waits.
 - **Steps.** A step runs until it ends, or has to wait or give way. Then the sessions that it released go on with their steps, in the order that they were released, and for one row in the order of its line.
 - **Lines.** A session is in line for a row from when it first waits or gives way for it, until its statement takes that row, passes over it or fails. Being released keeps its place, and a newcomer is last.
 - **Giving way.** A write or a `for update` that comes to a free row gives way if another session is ahead of it in line. The transcript names the first in line, as in `-> gives way to ann on t[2]`. The statement keeps its snapshot and its rows, and goes to the back of the released sessions. It resumes at that row before the schedule's next step, and may then pass over the row or have to wait. A write conflict or a duplicate key is reported at once, without giving way. Giving way isn't a wait, and closes no circle.
 - **A row that changed after the snapshot.** With a snapshot per statement, a write or a lock takes the newest version, or passes over the row if that's deleted or no longer matches. With a snapshot per transaction, it's a write conflict. A commit doesn't change a key that has no committed row either before or after it.
+- **A row is known by its key,** so a statement that waits goes on with one that was deleted and inserted again.
 - **Inserts** wait for a session that has a pending write to the key, until it lets go of the row. Otherwise they fail at once if the key is in use, even if it's locked or their snapshot doesn't show it.
 - **Errors** undo the work since the latest savepoint, or all of it if there's none, and leave the transaction failed. Statements are then skipped, apart from `if`, `rollback`, `rollback to`, which recovers, and `commit`, which rolls back.
+- **Lost writes.** "Loses its writes to" leaves out a row whose pending write is as it was at the savepoint. It names any other row that was written since, even with its committed values.
 - **Deadlocks.** The session whose wait would close a circle is aborted. It loses all its work and its savepoints, and the others go on.
 - **Endings.** A listed schedule that gives a step to a blocked session stops there, as impossible. An enumerated one ends when no session can take a step. The report says who still holds or waits for a row, and the final rows are the committed ones.
+- **Outcomes.** An outcome is what each session got back, how it was left, and the committed rows. Waits and giving way are in the transcript, but don't split outcomes.
+
+Reused keys are understood to differ from PostgreSQL in two ways, though neither was run on it:
+- With a snapshot per statement, one that waits while its row is deleted and inserted again goes on with the new row. PostgreSQL would pass over it.
+- With a snapshot per transaction, inserting a key whose committed row was deleted after the snapshot is a write conflict. PostgreSQL would allow the insert.
 
 ## What's proved, and what's tested
 These are proved for every parsed script, of runs that end without a panic. `stet prove --list-claims` prints the claims. Those about queries and rollbacks cover one statement as it's performed. That its result then reaches the report is only tested.
@@ -111,7 +120,7 @@ These are proved for every parsed script, of runs that end without a panic. `ste
 - A row is only written or locked if nobody else holds it and, with a snapshot per transaction, that snapshot shows it as it's now committed. Two sessions never hold the same row.
 - The check that's made of an insert's key has it wait for another session's pending write. If there's none, it reports a duplicate just if the key is in use, whoever has locked it.
 
-Only tested: filters, arithmetic and totals, the values that an update or an insert writes, that each matching row gets one turn, under the right key, which rows are passed over, that a locked key is always in use, that these errors come before giving way, and that no write conflict is reported wrongly.
+Only tested: filters, arithmetic and totals, the values that an update or an insert writes, that each matching row gets one turn, under the right key, which rows are passed over, that a locked key is always in use, that a duplicate key or a write conflict comes before giving way, and that no write conflict is reported wrongly.
 
 **Rollbacks**
 - A commit or a rollback leaves the session with no write, lock or savepoint. `rollback to` restores the writes and locks of the newest savepoint with that name. An error other than a deadlock restores those of the latest savepoint, or none. Either kind of rollback recovers a failed transaction. No rollback or error touches committed rows or another session's work.
