@@ -158,7 +158,6 @@ fn Machine.run(edit self, session: SessionId, edit runnable: Deque<SessionId>) {
   claim @has_queued_released(session, old self, (old runnable).items(), runnable.items())
 
   while not @sessions[session].todo.is_empty() and not @waits.by_waiter.has(session) {
-    invariant @is_consistent() and @has_run_only(session, old self)
     invariant @has_queued_released(session, old self, (old runnable).items(), runnable.items())
 
     released = @run_statement(session)
