@@ -294,6 +294,11 @@ fn Machine.perform(edit self, session: SessionId, statement: Statement) -> Effec
   // Nobody takes a row while another session is ahead of it in line.
   claim has_jumped_no_line(session, @lines, old @store, @store) and identical(@lines, old @lines)
 
+  // Nobody gives way without cause.
+  claim if succeeds and result is :gives_way(first, row) {
+    @store.holder(row) is none and @lines.is_behind(session, first, row)
+  }
+
   claim if succeeds { result is not :failed(_, _) }
   claim if fails Fault.deadlock(circle) { (old self).leads_back_to(session, circle) }
 
