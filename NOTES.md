@@ -1,7 +1,7 @@
 # Notes
 
 ## Open questions
-- **Should a deadlock's victim be kept from rows that nobody is in line for yet?** It isn't. A victim that retries at once takes such a row back, and only then gives way at the one that the other member waited for. If the other member goes on to need the first row, that's a new circle, which aborts whichever of them closes it.
+None.
 
 ## Rules that must always hold
 1. A session sees its own writes, and never another's uncommitted ones.
@@ -12,6 +12,9 @@
 6. Every schedule starts from identical data.
 7. Enumeration runs each possible schedule once, or says that it stopped at the limit.
 8. Nobody takes a free row while another session is ahead of it in line for that row.
+9. An outcome is called serializable only if the named order gives its counted transactions' results and its final rows, and an anomaly only if no order does.
+10. A schedule in which no two transactions overlap is never an anomaly.
+11. Judging changes nothing that any schedule reads, waits for or commits.
 
 ## Other rules
 - Sessions that one statement releases run in the order that they joined their lines, by waiting or giving way, even if the rows differ.
@@ -23,3 +26,7 @@
 - `--` is refused outside a comment, since it isn't one here. A line runs to the next LF, so a CR alone doesn't end a comment, or separate `rollback` from `savepoint`.
 - A select, an update or a delete reads its whole table, even for one key, so its time grows with the table.
 - Parentheses and branches nest to about 200 levels, where each `else if` counts as one.
+- An outcome with exactly 100,000 orders is judged.
+- A transaction whose queries were all skipped hasn't begun one, so it isn't named as left open.
+- `which gives:` never marks its statement as `(resumed)`, since nothing waits in an order.
+- `--anomalies` keeps the outcomes that weren't judged, and `--transcripts` still chooses among the schedules that it keeps.

@@ -102,7 +102,7 @@ It follows PostgreSQL's read committed and repeatable read, as far as a small mo
 - **Inserts** wait for a session that has a pending write to the key, until it lets go of the row. Otherwise they fail at once if the key is in use, even if it's locked or their snapshot doesn't show it.
 - **Errors** undo the work since the latest savepoint, or all of it if there's none, and leave the transaction failed. Statements are then skipped, apart from `if`, `rollback`, `rollback to`, which recovers, and `commit`, which rolls back.
 - **Lost writes.** "Loses its writes to" leaves out a row whose pending write is as it was at the savepoint. It names any other row that was written since, even with its committed values.
-- **Deadlocks.** The session whose wait would close a circle is aborted. It loses all its work and its savepoints, and the others go on.
+- **Deadlocks.** The session whose wait would close a circle is aborted. It loses all its work and its savepoints, and the others go on. If it retries, it may retake a row that nobody is in line for. Another member that goes on to need that row can then close a new circle.
 - **Endings.** A listed schedule that gives a step to a blocked session stops there, as impossible. An enumerated one ends when no session can take a step. The report says who still holds or waits for a row, and the final rows are the committed ones.
 - **Outcomes.** An outcome is what each session got back, how it was left, and the committed rows. Waits and giving way are in the transcript, but don't split outcomes.
 
