@@ -6,7 +6,12 @@ import ./store { Row }
 // The first column is the key.
 pub data Table { id: Size, name: Text, columns: List<Text> }
 
-pub data Query { source: Table, verb: Verb, filter: Condition = :all_of([]) }
+pub data Query {
+  source: Table,
+  verb: Verb,
+  filter: Condition = :all_of([]),
+  variables_used: List<Text> = [],
+}
 
 pub type Verb =
   | select(Select)

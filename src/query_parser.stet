@@ -8,7 +8,7 @@ import ./reader { Name, Reader }
 // far, and a select adds to them.
 pub fn parse_query(edit input: Reader, tables: [Table], edit variables: Set<Text>) -> Query? {
   var names = List<Name>()
-  query = if input.eat("select") {
+  var query = if input.eat("select") {
     parse_select(edit input, tables, edit names)
   } else if input.eat("insert") {
     parse_insert(edit input, tables, edit names)
@@ -24,6 +24,7 @@ pub fn parse_query(edit input: Reader, tables: [Table], edit variables: Set<Text
 
   check_names(input, names, if query.verb is :insert(_) { none } else { query.source }, variables)
   if query.verb is :select(select) { variables.extend(select.into) }
+  query.variables_used = names.filter(name => name.is_variable()).map(name => name.text)
   query
 }
 
