@@ -1,0 +1,94 @@
+// Repeats a counted transaction by itself, and compares its results with the real ones.
+import ./execution { Execution, View }
+import ./expression { Scope }
+import ./history { Answer, QueryRun, Transaction }
+import ./lines { Lines }
+import ./row_tree { RowTree }
+import ./script { Script, Statement, StepId }
+import ./store { Row, RowId, Store }
+
+// The committed rows of each table, which are all that one transaction of an order leaves the next.
+pub type Tables = List<RowTree>
+
+// A query that got another answer than it really had, after `agreed` others of its transaction.
+pub data Mismatch { step: StepId, statement: Frozen<Statement>, answer: Answer, agreed: Size }
+
+pub type Replay = agrees(Tables) | differs(Mismatch)
+
+// Each replay has a store of its own, with one session and no commits.
+const alone = View { session: 0, isolation: :statement, snapshot: 0 }
+
+pub fn setup_tables(script: Script) -> Tables {
+  var tables = List.filled(script.tables.size, RowTree.empty)
+  for id, row in script.setup { put(edit tables, id, row) }
+  tables
+}
+
+fn put(edit tables: Tables, id: RowId, row: Row?) {
+  tables[id.table_id] = tables[id.table_id].with_row(id.key, row)
+}
+
+pub fn replay(transaction: Transaction, take tables: Tables) -> Replay {
+  var store = Store.new(rows_in_reach(transaction, tables), 1), agreed: Size = 0
+  for operation in transaction.operations {
+    match operation {
+      :savepoint(name) => store.set_savepoint(alone.session, name)
+      :rollback_to(name) => _ = store.roll_back_to(alone.session, savepoint_depth(store, name))
+      :release(name) => store.release_savepoint(alone.session, savepoint_depth(store, name))
+      :query(run) => {
+        answer = repeat_query(run, edit store)
+        if answer != run.answer {
+          return :differs(Mismatch { step: run.step, statement: run.statement, answer, agreed })
+        }
+
+        agreed += 1
+      }
+    }
+  }
+
+  for id in store.held_by(alone.session) {
+    put(edit tables, id, store.read(alone.session, id, alone.snapshot))
+  }
+
+  :agrees(tables)
+}
+
+fn savepoint_depth(store: Store, name: Str) -> Size {
+  store.savepoint_depth(alone.session, name) else panic("the real statement found this savepoint")
+}
+
+fn repeat_query(run: QueryRun, edit store: Store) -> Answer {
+  if run.answer is :failed(:write_conflict(_)) { return run.answer }
+  var variables = copy run.variables
+  reply = {
+    var execution = Execution.new(run.query, alone, store, variables)
+    obstacle = execution.advance(edit store, Lines.new(), variables)
+    if obstacle is not none { panic("a session that's alone never waits") }
+    execution.finish(edit variables)
+  } catch fault {
+    return :failed(fault)
+  }
+
+  :replied(reply)
+}
+
+// Returns all the rows of the tables that a transaction scans, and any at the keys that it inserts.
+// Without the rest, a replay takes about as long as the transaction did.
+fn rows_in_reach(transaction: Transaction, tables: Tables) -> Map<RowId, Row> {
+  var rows = Map<RowId, Row>(), scanned = Set<Size>()
+  for operation in transaction.operations {
+    :query(run) = operation else continue
+    table_id = run.query.source.id
+    if run.query.verb is :insert(inserted) {
+      for values in inserted {
+        // An insert that fails here does so again when it's repeated, before it looks at any row.
+        key = Scope { variables: run.variables }.value(values[0]) catch _ { break }
+        if tables[table_id].get(key) is some(row) { rows[RowId { table_id, key }] = row }
+      }
+    } else if scanned.add(table_id) {
+      for row in take tables[table_id].rows() { rows[RowId { table_id, key: row[0] }] = row }
+    }
+  }
+
+  rows
+}
