@@ -1,0 +1,91 @@
+// Searches the orders in which a history's transactions could run one at a time.
+import ./history { History }
+import ./replay { Mismatch, Replay, Tables, replay }
+import ./store { Row }
+
+// Each turn is the position of a sequence in the history, and runs that one's next transaction.
+pub type Order = List<Size>
+
+pub type Difference = query(Mismatch) | final_rows(table_id: Size, rows: List<Row>)
+
+// An order, its first difference from the history, and how many queries agree before that.
+pub data Trial { order: Order, agreed: Size, difference: Difference? }
+
+// Where an order's first turns lead. `taken` counts those of each sequence.
+data Point { taken: List<Size>, agreed: Size, so_far: Replay }
+
+fn Point.start(history: History, setup: Tables) -> Point {
+  Point { taken: List.filled(history.sequences.size, 0), agreed: 0, so_far: :agrees(setup) }
+}
+
+fn Point.has_turn(self, history: History, turn: Size) -> Bool {
+  history.sequences.get(turn) is some(sequence)
+    and @taken.get(turn) is some(count)
+    and count < sequence.size
+}
+
+fn Point.is_end(self, history: History) -> Bool {
+  for turn in 0..history.sequences.size {
+    if @has_turn(history, turn) { return false }
+  }
+
+  true
+}
+
+// Only the first difference matters, so the transactions after it aren't run.
+fn Point.after(take self, history: History, turn: Size) -> Point {
+  transaction = history.sequences[turn][@taken[turn]]
+  @taken[turn] += 1
+  if @so_far is :agrees(tables) {
+    @so_far = replay(transaction, tables)
+    @agreed += match @so_far {
+      :agrees(_) => transaction.operations.count(operation => operation is :query(_))
+      :differs(mismatch) => mismatch.agreed
+    }
+  }
+
+  self
+}
+
+// Returns the first difference of an order that ends here.
+fn Point.difference(self, history: History) -> Difference? {
+  match @so_far {
+    :differs(mismatch) => :query(mismatch)
+    :agrees(tables) => {
+      for table_id, expected in history.final_rows {
+        rows = tables[table_id].rows()
+        if rows != expected { return :final_rows(table_id, rows) }
+      }
+
+      none
+    }
+  }
+}
+
+// A turn that's still to be tried, after the first `depth` turns of the current order.
+data Branch { from: Point, depth: Size, turn: Size }
+
+// Returns the first order that agrees, or else the first of those in which most queries do.
+pub fn best_order(history: History, setup: Tables) -> Trial {
+  var point = Point.start(history, setup), order = Order()
+  var pending = List<Branch>(), closest: Trial? = none
+  loop {
+    is_closer = closest is none or point.agreed > (closest?.agreed else 0)
+    if point.is_end(history) {
+      difference = point.difference(history)
+      if difference is none { return Trial { order, agreed: point.agreed, difference } }
+      if is_closer { closest = Trial { order, agreed: point.agreed, difference } }
+    } else if point.so_far is :agrees(_) or is_closer {
+      for turn in reverse 0..history.sequences.size {
+        if point.has_turn(history, turn) {
+          pending.push(Branch { from: point, depth: order.size, turn })
+        }
+      }
+    }
+
+    branch = pending.pop() else return (closest else panic("the first order is run to its end"))
+    order.truncate(branch.depth)
+    order.push(branch.turn)
+    point = branch.from.after(history, branch.turn)
+  }
+}
