@@ -2,7 +2,7 @@
 import cli
 import io
 import system
-import ./report { Plan, Transcripts, write_report }
+import ./report { Judging, Plan, Transcripts, write_report }
 import ./schedules { Limit }
 import ./script_parser { parse_script }
 
@@ -17,6 +17,7 @@ data Options {
   limit: Limit = 1000,     // enumerate at most N schedules
   // which schedules get a transcript: by default all if listed, else each outcome's first
   transcripts: Transcripts?,
+  serial: Bool,  // say whether each outcome could come from one transaction at a time
 }
 
 Options is cli.Cli { script as "SCRIPT", transcripts as "--transcripts" }
@@ -47,9 +48,10 @@ fn main() -> u8 {
 
   transcripts =
     options.transcripts else (if plan is :listed { Transcripts.all } else { Transcripts.first })
+  judging: Judging = if options.serial { :serial } else { :off }
   var impossible_count = 0
   io.with_stdout(write => {
-    impossible_count = write_report(script, plan, transcripts, write).impossible_count
+    impossible_count = write_report(script, plan, transcripts, judging, write).impossible_count
   }) catch e {
     return complain(exit_output_lost, "the output is incomplete: {e.text()}")
   }

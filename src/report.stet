@@ -1,9 +1,11 @@
 // Runs a script, and writes its report: the transcripts as they come, and then the outcomes.
+import ./history { history_of }
 import ./machine { Machine }
 import ./outcome { Outcome, outcome_of }
 import ./schedules { Limit, Refusal, enumerate, has_run_from_setup, run_listed }
 import ./script { Schedule, Script }
 import ./transcript
+import ./verdict { Verdict, judge }
 import ./wording
 
 pub type Plan = listed | enumerated(Limit)
@@ -11,24 +13,39 @@ pub type Plan = listed | enumerated(Limit)
 // Which schedules get a transcript. `first` is the first one with each outcome.
 pub type Transcripts = all | first | off
 
+// Whether outcomes get a verdict.
+pub type Judging = off | serial
+
+// An outcome's schedules, and its verdict if it gets one.
+type Group { titles: List<Text> = [], verdict: Verdict? = none, verdict_lines: List<Text> = [] }
+
+fn Group.new(machine: Machine, judging: Judging) -> Group {
+  if judging is :off { return Group {} }
+  history = history_of(machine)
+  verdict = judge(machine.script, history)
+  Group { verdict_lines: verdict.lines(machine.script, history), verdict }
+}
+
 pub type Report {
   transcripts: Transcripts,
+  judging: Judging,
   count: Size = 0,
   pub readonly impossible_count: Size = 0,
-  titles_by_outcome: Map<Outcome, List<Text>> = Map(),
+  groups: Map<Outcome, Group> = Map(),
 }
 
 pub fn write_report<E>(
   script: Script,
   plan: Plan,
   transcripts: Transcripts,
+  judging: Judging,
   write: fn([u8]) fails E,
 ) -> Report {
   // Every schedule that's reported, whether listed or enumerated, started from the setup rows.
   claim before Report.add(_, machine) { has_run_from_setup(script, machine) }
   claim before Report.add_impossible(_, machine, _, _) { has_run_from_setup(script, machine) }
 
-  var report = Report { transcripts }, is_complete = true
+  var report = Report { transcripts, judging }, is_complete = true
   match plan {
     :listed => for schedule in script.schedules {
       (machine, refusal) = run_listed(script, schedule)
@@ -46,12 +63,13 @@ pub fn write_report<E>(
   }
 
   var number = 0
-  for outcome, titles in report.titles_by_outcome {
+  for outcome, group in report.groups {
     number += 1
-    heading = "Outcome {number}, from {titles.size.with_noun("schedule", "schedules")}"
-    write(section(heading, outcome + titles))
+    heading = "Outcome {number}, from {group.titles.size.with_noun("schedule", "schedules")}"
+    write(section(heading, outcome + group.verdict_lines + group.titles))
   }
 
+  if judging is not :off { write(report.verdict_counts()) }
   write(report.summary(plan, is_complete))
   report
 }
@@ -60,11 +78,11 @@ pub fn write_report<E>(
 fn Report.add(edit self, machine: Machine) -> Text {
   @count += 1
   title = @title(machine.script, machine.schedule)
-  edit titles = @titles_by_outcome.get_or_insert(outcome_of(machine), [])
-  titles.push(title)
+  edit group = @groups.get_or_insert_by(outcome_of(machine), () => Group.new(machine, @judging))
+  group.titles.push(title)
   is_wanted = match @transcripts {
     :all => true
-    :first => titles.size == 1
+    :first => group.titles.size == 1
     :off => false
   }
 
@@ -89,9 +107,16 @@ fn Report.title(self, script: Script, schedule: Schedule) -> Text {
   "Schedule {@count}: {wording.steps(script, schedule)}"
 }
 
+fn Report.verdict_counts(self) -> Text {
+  serializable = @groups.count((_, group) => group.verdict is some(:serializable(_))).with_commas()
+  anomalies = @groups.count((_, group) => group.verdict is some(:anomaly(_, _))).with_commas()
+  not_judged = @groups.count((_, group) => group.verdict is some(:not_judged)).with_commas()
+  "Serializable: {serializable}. Anomalies: {anomalies}. Not judged: {not_judged}.\n"
+}
+
 fn Report.summary(self, plan: Plan, is_complete: Bool) -> Text {
   schedules = @count.with_noun("schedule", "schedules")
-  outcomes = @titles_by_outcome.size.with_noun("outcome", "outcomes")
+  outcomes = @groups.size.with_noun("outcome", "outcomes")
   match plan {
     :listed if @impossible_count > 0 =>
       "Listed {schedules}: {outcomes}, {@impossible_count} impossible.\n"

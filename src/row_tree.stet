@@ -26,7 +26,7 @@ pub fn RowTree.with_row(self, key: Int, row: Row?, level: Size = 0) -> RowTree {
       empty = Frozen.of(RowTree.empty)
       RowTree.fork(empty, empty).with_row(other[0], other, level).with_row(key, row, level)
     }
-    :leaf(_) | :empty => if row is some(kept) { :leaf(kept) } else { :empty }
+    :leaf(_) | :empty => if row is some(kept) { :leaf(copy kept) } else { :empty }
   }
 }
 

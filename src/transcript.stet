@@ -62,7 +62,7 @@ pub fn ending_lines(machine: Machine) -> List<Text> {
   }
 
   for source in script.tables {
-    lines.push("final {source.name}: {wording.rows(machine.store.committed_rows(source.id))}")
+    lines.push(wording.final_rows(script, source.id, machine.store.committed_rows(source.id)))
   }
 
   lines

@@ -10,6 +10,10 @@ pub fn rows(list: [Row]) -> Text {
   list.map(row => "({row.map(value => "{value}").join(", ")})").join(", ")
 }
 
+pub fn final_rows(script: Script, table_id: Size, list: [Row]) -> Text {
+  "final {script.tables[table_id].name}: {rows(list)}"
+}
+
 pub fn row_ids(script: Script, ids: [RowId]) -> Text {
   ids.sorted_by(id => (id.table_id, id.key)).map(id => row_id(script, id)).join(", ")
 }

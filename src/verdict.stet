@@ -1,0 +1,73 @@
+// Says whether an outcome could come from running its transactions one at a time.
+import ./history { History }
+import ./orders { Difference, Order, best_order }
+import ./replay { setup_tables }
+import ./script { Script }
+import ./wording
+
+const max_orders = 100_000
+
+pub type Verdict = serializable(Order) | anomaly(closest: Order, Difference) | not_judged
+
+pub fn judge(script: Script, history: History) -> Verdict {
+  if has_too_many_orders(history.sequences.map(sequence => sequence.size)) { return :not_judged }
+  best = best_order(history, setup_tables(script))
+  difference = best.difference else return :serializable(best.order)
+  :anomaly(best.order, difference)
+}
+
+// `sizes` has each session's number of transactions.
+fn has_too_many_orders(sizes: [Size]) -> Bool {
+  // This is the number of orders of the transactions so far, which another never lowers.
+  var orders = 1, total = 0
+  for size in sizes {
+    for own in 1..=size {
+      total += 1
+      orders = orders * total / own
+      if orders > max_orders { return true }
+    }
+  }
+
+  false
+}
+
+pub fn Verdict.lines(self, script: Script, history: History) -> List<Text> {
+  var lines: List<Text> = match self {
+    :serializable([]) => ["serializable: no transactions"]
+    :serializable(order) => ["serializable: {order_text(script, history, order)}"]
+    :anomaly(closest, difference) => [
+      "anomaly, closest to: {order_text(script, history, closest)}",
+      "which gives: {difference_text(script, difference)}",
+    ]
+    :not_judged => ["not judged: more than {max_orders.with_commas()} orders"]
+  }
+
+  open = history.left_open.map(session => script.sessions[session].name)
+  if not open.is_empty() { lines.push("left open, and not counted: {open.join(", ")}") }
+  lines
+}
+
+fn order_text(script: Script, history: History, order: Order) -> Text {
+  var taken = List.filled(history.sequences.size, 0), names = List<Text>()
+  for turn in order {
+    step = history.sequences[turn][taken[turn]].committed_by
+    taken[turn] += 1
+    names.push("{script.sessions[step.session].name} ({script.step(step).name})")
+  }
+
+  names.join(", ")
+}
+
+fn difference_text(script: Script, difference: Difference) -> Text {
+  match difference {
+    :final_rows(table_id, rows) => wording.final_rows(script, table_id, rows)
+    :query(mismatch) => {
+      answer = match mismatch.answer {
+        :replied(reply) => wording.reply(reply)
+        :failed(fault) => "error: {wording.fault(script, fault)}"
+      }
+
+      "{script.step(mismatch.step).name} {mismatch.statement.text} -> {answer}"
+    }
+  }
+}
