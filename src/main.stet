@@ -17,7 +17,8 @@ data Options {
   limit: Limit = 1000,     // enumerate at most N schedules
   // which schedules get a transcript: by default all if listed, else each outcome's first
   transcripts: Transcripts?,
-  serial: Bool,  // say whether each outcome could come from one transaction at a time
+  serial: Bool,     // say whether each outcome could come from one transaction at a time
+  anomalies: Bool,  // like --serial, but leave out the serializable outcomes
 }
 
 Options is cli.Cli { script as "SCRIPT", transcripts as "--transcripts" }
@@ -48,7 +49,14 @@ fn main() -> u8 {
 
   transcripts =
     options.transcripts else (if plan is :listed { Transcripts.all } else { Transcripts.first })
-  judging: Judging = if options.serial { :serial } else { :off }
+  judging: Judging = if options.anomalies {
+    :anomalies
+  } else if options.serial {
+    :serial
+  } else {
+    :off
+  }
+
   var impossible_count = 0
   io.with_stdout(write => {
     impossible_count = write_report(script, plan, transcripts, judging, write).impossible_count

@@ -13,8 +13,8 @@ pub type Plan = listed | enumerated(Limit)
 // Which schedules get a transcript. `first` is the first one with each outcome.
 pub type Transcripts = all | first | off
 
-// Whether outcomes get a verdict.
-pub type Judging = off | serial
+// Whether outcomes get a verdict. `anomalies` also leaves out the serializable ones.
+pub type Judging = off | serial | anomalies
 
 // An outcome's schedules, and its verdict if it gets one.
 type Group { titles: List<Text> = [], verdict: Verdict? = none, verdict_lines: List<Text> = [] }
@@ -24,6 +24,10 @@ fn Group.new(machine: Machine, judging: Judging) -> Group {
   history = history_of(machine)
   verdict = judge(machine.script, history)
   Group { verdict_lines: verdict.lines(machine.script, history), verdict }
+}
+
+fn Group.is_left_out(self, judging: Judging) -> Bool {
+  judging is :anomalies and @verdict is some(:serializable(_))
 }
 
 pub type Report {
@@ -65,6 +69,7 @@ pub fn write_report<E>(
   var number = 0
   for outcome, group in report.groups {
     number += 1
+    if group.is_left_out(judging) { continue }
     heading = "Outcome {number}, from {group.titles.size.with_noun("schedule", "schedules")}"
     write(section(heading, outcome + group.verdict_lines + group.titles))
   }
@@ -86,7 +91,7 @@ fn Report.add(edit self, machine: Machine) -> Text {
     :off => false
   }
 
-  if not is_wanted { return "" }
+  if not is_wanted or group.is_left_out(@judging) { return "" }
   section(title, transcript.event_lines(machine) + transcript.ending_lines(machine))
 }
 
