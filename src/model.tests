@@ -35,8 +35,17 @@ type Waiting { waiter: Size, holder: Size, slot: Slot }
 type Trouble { text: Text, circle: Text = "" }
 
 // `detail` is what a transcript adds to the result.
-type Answer { text: Text, detail: Text = "" }
-type Turn { client: Size, step: Text, statement: Text, answer: Answer }
+pub data Answer { text: Text, detail: Text = "" }
+
+// `variables` are as they were before the turn.
+pub data Turn {
+  client: Size,
+  step: Text,
+  op: Op,
+  statement: Text,
+  variables: Map<Variable, Int>,
+  answer: Answer,
+}
 
 pub type World {
   cells: Cells = Map.of(slots, slot => (slot, Cell { value: first_value(slot.source, slot.key) })),
@@ -44,7 +53,7 @@ pub type World {
   waiting: List<Waiting> = [],
   // Who has waited or given way for each row and not yet had a turn at it, with the earliest first.
   line: List<(Size, Slot)> = [],
-  turns: List<Turn> = [],
+  pub readonly turns: List<Turn> = [],
 }
 
 pub fn World.new(plans: [Plan]) -> World { World { clients: plans.map(plan => Client { plan }) } }
@@ -119,18 +128,11 @@ pub fn World.step(edit self, first: Size) {
     while not @clients[id].ops.is_empty() and not @waiting.any(it => it.waiter == id) {
       op = @clients[id].ops.remove(0)
       resumed = if @clients[id].underway is none { "" } else { "(resumed) " }
-      answer = @perform(id, op) catch trouble {
-        @line.retain(((waiter, _)) => waiter != id)
-        edit client = @clients[id]
-        if trouble.text == "deadlock" { client.marks.clear() }
-        client.has_failed = true
-        losses = client.go_back()
-        Answer { text: "error: {trouble.text}", detail: trouble.circle + losses }
-      }
-
+      variables = copy @clients[id].variables
+      answer = @perform(id, op) catch trouble { @suffer(id, trouble) }
       step = "s{id}_{@clients[id].steps_taken - 1}"
       statement = resumed + op.text().cut_text(" \{").0
-      @turns.push(Turn { client: id, step, statement, answer })
+      @turns.push(Turn { client: id, step, op, statement, variables, answer })
       if answer.text.starts_with("gives way") {
         queue.push(id)
         break
@@ -145,6 +147,29 @@ pub fn World.step(edit self, first: Size) {
       }
     }
   }
+}
+
+pub fn World.restore_variables(edit self, turn: Turn) {
+  @clients[turn.client].variables = turn.variables
+}
+
+// Performs another world's turn again, and returns its result.
+pub fn World.repeat(edit self, turn: Turn) -> Text {
+  if turn.answer.text.starts_with("error: write conflict") {
+    return @suffer(turn.client, Trouble { text: turn.answer.text.trim_prefix("error: ") }).text
+  }
+
+  answer = @perform(turn.client, turn.op) catch trouble { @suffer(turn.client, trouble) }
+  answer.text
+}
+
+fn World.suffer(edit self, id: Size, trouble: Trouble) -> Answer {
+  @line.retain(((waiter, _)) => waiter != id)
+  edit client = @clients[id]
+  if trouble.text == "deadlock" { client.marks.clear() }
+  client.has_failed = true
+  losses = client.go_back()
+  Answer { text: "error: {trouble.text}", detail: trouble.circle + losses }
 }
 
 fn World.perform(edit self, id: Size, op: Op) -> Answer {

@@ -64,11 +64,26 @@ pub fn crowding_plan(edit rng: random.Rng, step_count: Size) -> Plan {
   Plan { has_one_snapshot: rng.chance(0.2), steps }
 }
 
+// A session whose transactions take two steps each, and mostly commit, even after an error.
+pub fn committing_plan(edit rng: random.Rng, transaction_count: Size) -> Plan {
+  var author = Author { rng: random.new(rng.below(1 << 62)) }, steps = List<List<Op>>()
+  for _ in 0..transaction_count {
+    steps.push(author.recovering_block())
+    steps.push(author.recovering_block() + author.recovering_block() + [Op.commit])
+  }
+
+  Plan { has_one_snapshot: rng.chance(0.5), steps }
+}
+
 // Writes one session. It only uses the variables that an earlier select has named.
 type Author { rng: random.Rng, named: List<Variable> = [] }
 
 fn Author.block(edit self) -> List<Op> {
   if @rng.chance(0.5) { [@op()] } else { [@op(), @op()] }
+}
+
+fn Author.recovering_block(edit self) -> List<Op> {
+  [Op.savepoint(0)] + @block() + [Op.if_failed(:back_to(0))]
 }
 
 fn Author.op(edit self) -> Op {
