@@ -867,7 +867,7 @@ test "--anomalies keeps an outcome that isn't judged, with who it left open" wit
 fn random_transcripts(edit rng: random.Rng) -> Text { ["all", "first", "off"][rng.below(3)] }
 
 // Enumerates a random script, up to a limit that's often at its last schedule. Returns the report.
-fn compare_enumerated(seed: Int) -> Text {
+fn compare_enumerated(seed: Int, judging: Str = "") -> Text {
   var rng = random.new(seed)
   session_count = 2 + rng.below(2)
   plans =
@@ -876,7 +876,7 @@ fn compare_enumerated(seed: Int) -> Text {
   limit = max(1, [1 + rng.below(all.size), all.size - 1, all.size, 1000][rng.below(4)])
   orders = all.first_items(limit)
   transcripts = random_transcripts(edit rng)
-  expected = expected_report(plans, orders, transcripts)
+  expected = expected_report(plans, orders, transcripts, judging)
 
   outcomes = expected.outcome_count.with_noun("outcome", "outcomes")
   summary = "Enumerated {orders.size.with_noun("schedule", "schedules")}, "
@@ -886,13 +886,16 @@ fn compare_enumerated(seed: Int) -> Text {
       "which is all of them: {outcomes}.\n"
     }
 
-  result = run_command("- --limit {limit} --transcripts {transcripts}", input: script_text(plans))
+  result = run_command(
+    "- --limit {limit} --transcripts {transcripts} {judging}",
+    input: script_text(plans),
+  )
   expect result == CommandResult { stdout: expected.body + summary }
   result.stdout
 }
 
 // Lists random schedules, which may stop early, repeat or be impossible. Returns the report.
-fn compare_listed(seed: Int) -> Text {
+fn compare_listed(seed: Int, judging: Str = "") -> Text {
   var rng = random.new(seed), turns = Order(), orders = List<Order>()
   plans = List.filled_by(2 + rng.below(3), _ => random_plan(edit rng, 1 + rng.below(6)))
   for id, plan in plans { turns.grow_by(plan.steps.size, id) }
@@ -905,12 +908,12 @@ fn compare_listed(seed: Int) -> Text {
   }
 
   transcripts = random_transcripts(edit rng)
-  expected = expected_report(plans, orders, transcripts)
+  expected = expected_report(plans, orders, transcripts, judging)
   var summary = "Listed {orders.size.with_noun("schedule", "schedules")}: "
     + expected.outcome_count.with_noun("outcome", "outcomes")
   if expected.impossible_count > 0 { summary += ", {expected.impossible_count} impossible" }
 
-  result = run_command("- --transcripts {transcripts}", input: text)
+  result = run_command("- --transcripts {transcripts} {judging}", input: text)
   expect result.stdout == "{expected.body}{summary}.\n"
   expect result.exit_code == if expected.impossible_count > 0 { 1 } else { 0 }
   result.stdout
@@ -941,5 +944,19 @@ test "the comparison of reports reaches the rare cases" with scenarios {
     ] {
       expect reports.contains(rare)
     }
+  })
+}
+
+test "judged reports agree with the plain model, whose schedules know nothing of judging"
+    with scenarios {
+  set_time_limit(120s)
+  judging = each("--serial", "--anomalies")
+  with_script("", () => {
+    var reports = ""
+    for seed in 0..500 {
+      reports += compare_enumerated(seed, judging) + compare_listed(seed, judging)
+    }
+
+    expect ["anomaly, closest", "left open", "impossible:"].all(rare => reports.contains(rare))
   })
 }

@@ -1,5 +1,6 @@
 // The whole report that the plain model expects.
 import ./model { World }
+import ./model_verdict { expected_verdict }
 import ./random_script { Plan }
 
 // Whose turn each is.
@@ -22,12 +23,15 @@ pub fn step_names(order: [Size]) -> List<Text> {
   List.filled_by(order.size, at => "s{order[at]}_{order[..at].count(id => id == order[at])}")
 }
 
-type Group { outcome: List<Text>, titles: List<Text> }
+type Group { outcome: List<Text>, verdict: List<Text>, titles: List<Text> }
+
+fn Group.is_called(self, words: Str) -> Bool { @verdict.any(line => line.starts_with(words)) }
 
 // `body` is all but the last line.
 pub data Expected { body: Text, outcome_count: Size, impossible_count: Size }
 
-pub fn expected_report(plans: [Plan], orders: [Order], transcripts: Str) -> Expected {
+// `judging` is "--serial", "--anomalies" or empty.
+pub fn expected_report(plans: [Plan], orders: [Order], transcripts: Str, judging: Str) -> Expected {
   var body = "", groups = List<Group>(), impossible_count: Size = 0
   for at, order in orders {
     title = "Schedule {at + 1}: {step_names(order).join(" ")}"
@@ -43,17 +47,26 @@ pub fn expected_report(plans: [Plan], orders: [Order], transcripts: Str) -> Expe
     if known is some(index) {
       groups[index].titles.push(title)
     } else {
-      groups.push(Group { outcome, titles: [title] })
+      verdict: List<Text> = if judging.is_empty() { [] } else { expected_verdict(plans, world) }
+      groups.push(Group { outcome, verdict, titles: [title] })
     }
 
+    group = groups[known else (groups.size - 1)]
+    if judging == "--anomalies" and group.is_called("serializable") { continue }
     if transcripts == "all" or (transcripts == "first" and known is none) {
       body += paragraph(title, world.transcript() + world.ending())
     }
   }
 
   for at, group in groups {
+    if judging == "--anomalies" and group.is_called("serializable") { continue }
     heading = "Outcome {at + 1}, from {group.titles.size.with_noun("schedule", "schedules")}"
-    body += paragraph(heading, group.outcome + group.titles)
+    body += paragraph(heading, group.outcome + group.verdict + group.titles)
+  }
+
+  if not judging.is_empty() {
+    body += "Serializable: {groups.count(it => it.is_called("serializable"))}. "
+      + "Anomalies: {groups.count(it => it.is_called("anomaly"))}. Not judged: 0.\n"
   }
 
   Expected { body, outcome_count: groups.size, impossible_count }
