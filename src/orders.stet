@@ -69,13 +69,19 @@ data Branch { from: Point, depth: Size, turn: Size }
 pub fn best_order(history: History, setup: Tables) -> Trial {
   var point = Point.start(history, setup), order = Order()
   var pending = List<Branch>(), closest: Trial? = none
+
+  // Transactions that don't affect each other lead to the same point in any order, and a later
+  // order can find nothing new from there. Only the latest point is kept for each set of
+  // transactions.
+  var explored = Map<List<Size>, Point>()
   loop {
     is_closer = closest is none or point.agreed > (closest?.agreed else 0)
     if point.is_end(history) {
       difference = point.difference(history)
       if difference is none { return Trial { order, agreed: point.agreed, difference } }
       if is_closer { closest = Trial { order, agreed: point.agreed, difference } }
-    } else if point.so_far is :agrees(_) or is_closer {
+    } else if (point.so_far is :agrees(_) or is_closer) and explored.get(point.taken) != point {
+      explored[point.taken] = point
       for turn in reverse 0..history.sequences.size {
         if point.has_turn(history, turn) {
           pending.push(Branch { from: point, depth: order.size, turn })

@@ -82,3 +82,42 @@ awk 'BEGIN {
 "$PROGRAM" line > out
 expect_text 'final t: (1, 50000)'
 [ "$(grep -c -- '-> gives way' out)" -eq 49000 ]
+
+# The same scripts, judged.
+"$PROGRAM" schedules --limit 1000000 --serial > out
+expect_text 'Not judged: 0.'
+"$PROGRAM" rows --serial > out
+expect_text 'Serializable: 2. Anomalies: 0. Not judged: 0.'
+for script in steps savepoints; do
+  "$PROGRAM" "$script" --serial > out
+  expect_text 'Serializable: 1. Anomalies: 0. Not judged: 0.'
+done
+for script in circle line; do
+  "$PROGRAM" "$script" --serial > out
+  expect_text 'Serializable: 0. Anomalies: 0. Not judged: 1.'
+done
+
+# Many orders: b loses the last update of a, whose $1 transactions also insert a row each.
+judge_lost_update() {
+  awk -v n="$1" 'BEGIN {
+    print "table t (id, n) values (1, 0) table log (id) session a snapshot per statement { a1:"
+    for (i = 1; i < n; i++) printf "insert into log values (%d); commit\n", i
+    print "insert into log values (0); update t set n = n + 5; commit }"
+    print "session b snapshot per statement { b1: select n into @n from t  b2: update t set n = @n + 1; commit }"
+    print "schedule b1 a1 b2"
+  }' | "$PROGRAM" - --serial --transcripts off > out
+}
+judge_lost_update 99999
+expect_text 'which gives: final t: (1, 6)'
+judge_lost_update 100000
+expect_text 'not judged: more than 100,000 orders'
+
+# Many outcomes: each order of seven sessions leaves another value.
+awk 'BEGIN {
+  print "table t (id, n) values (1, 0)"
+  for (s = 1; s <= 7; s++) {
+    printf "session s%d snapshot per statement { a%d: update t set n = n * 10 + %d; commit }\n", s, s, s
+  }
+}' > outcomes
+"$PROGRAM" outcomes --anomalies > out
+expect_text 'Serializable: 1,000. Anomalies: 0. Not judged: 0.'
