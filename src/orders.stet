@@ -3,6 +3,8 @@ import ./history { History }
 import ./replay { Mismatch, Replay, Tables, replay }
 import ./store { Row }
 
+part orders_terms
+
 // Each turn is the position of a sequence in the history, and runs that one's next transaction.
 pub type Order = List<Size>
 
@@ -49,6 +51,11 @@ fn Point.after(take self, history: History, turn: Size) -> Point {
 
 // Returns the first difference of an order that ends here.
 fn Point.difference(self, history: History) -> Difference? {
+  claim (result is none)
+    == (@so_far is :agrees(tables) and every table_id, rows in history.final_rows {
+      tables.get(table_id) is some(tree) and tree.rows() == rows
+    })
+
   match @so_far {
     :differs(mismatch) => :query(mismatch)
     :agrees(tables) => {
@@ -65,8 +72,32 @@ fn Point.difference(self, history: History) -> Difference? {
 // A turn that's still to be tried, after the first `depth` turns of the current order.
 data Branch { from: Point, depth: Size, turn: Size }
 
+// The earliest session's goes last, so that it's tried first.
+fn Point.add_branches(self, history: History, depth: Size, edit pending: List<Branch>) {
+  claim (old pending).is_prefix_of(pending)
+  claim every at in (old pending).size..pending.size {
+    pending[at].from == self and pending[at].depth == depth
+  }
+
+  claim every turn in 0..history.sequences.size {
+    if @has_turn(history, turn) { @is_pending(turn, pending) }
+  }
+
+  for turn in reverse 0..history.sequences.size {
+    if @has_turn(history, turn) { pending.push(Branch { from: self, depth, turn }) }
+  }
+}
+
 // Returns the first order that agrees, or else the first of those in which most queries do.
 pub fn best_order(history: History, setup: Tables) -> Trial {
+  // The search's shortcuts change no result, and miss no order that agrees or comes closer.
+  claim tried(history, setup, result.order) == result
+  claim every order: Order {
+    if result.difference is not none and tried(history, setup, order) is some(other) {
+      other.difference is not none and other.agreed <= result.agreed
+    }
+  }
+
   var point = Point.start(history, setup), order = Order()
   var pending = List<Branch>(), closest: Trial? = none
 
@@ -74,7 +105,17 @@ pub fn best_order(history: History, setup: Tables) -> Trial {
   // order can find nothing new from there. Only the latest point is kept for each set of
   // transactions.
   var explored = Map<List<Size>, Point>()
+  spec var visited = List<Point>()
   loop {
+    invariant reached(history, setup, order) == point
+    invariant leads_to_branches(history, setup, order, pending)
+    invariant if closest is some(trial) { tried(history, setup, trial.order) == trial }
+    invariant every _, known in explored { visited.has(known) }
+    invariant at_start(history, setup) is some(start) and (visited.has(start) or start == point)
+    invariant every known in visited {
+      known.is_handled(history, closest, visited + [point], pending)
+    }
+
     is_closer = closest is none or point.agreed > (closest?.agreed else 0)
     if point.is_end(history) {
       difference = point.difference(history)
@@ -82,11 +123,18 @@ pub fn best_order(history: History, setup: Tables) -> Trial {
       if is_closer { closest = Trial { order, agreed: point.agreed, difference } }
     } else if (point.so_far is :agrees(_) or is_closer) and explored.get(point.taken) != point {
       explored[point.taken] = point
-      for turn in reverse 0..history.sequences.size {
-        if point.has_turn(history, turn) {
-          pending.push(Branch { from: point, depth: order.size, turn })
-        }
-      }
+      point.add_branches(history, order.size, edit pending)
+    }
+
+    prove point.is_handled(history, closest, visited + [point], pending)
+    prove every known in visited {
+      known.is_handled(history, closest, visited + [point], pending)
+    }
+
+    spec visited = visited + [point]
+    prove every known in visited { known.is_handled(history, closest, visited, pending) }
+    if pending.is_empty() {
+      proof no_order_is_missed(history, setup, closest, visited)
     }
 
     branch = pending.pop() else return (closest else panic("the first order is run to its end"))

@@ -29,6 +29,20 @@ fn put(edit tables: Tables, id: RowId, row: Row?) {
 }
 
 pub fn replay(transaction: Transaction, take tables: Tables) -> Replay {
+  // It agrees just if each of its queries is repeated, and gets the answer that it really had.
+  claim match result {
+    :agrees(_) => every operation in transaction.operations {
+      if operation is :query(run) {
+        any repeat_query(repeated, _) returned answer {
+          identical(repeated, run) and answer == run.answer
+        }
+      }
+    }
+    :differs(mismatch) => any repeat_query(run, _) returned answer {
+      answer != run.answer and mismatch.answer == answer and mismatch.step == run.step
+    }
+  }
+
   var store = Store.new(rows_in_reach(transaction, tables), 1), agreed: Size = 0
   for operation in transaction.operations {
     match operation {

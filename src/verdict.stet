@@ -1,6 +1,6 @@
 // Says whether an outcome could come from running its transactions one at a time.
 import ./history { History }
-import ./orders { Difference, Order, best_order }
+import ./orders { Difference, Order, best_order, tried }
 import ./replay { setup_tables }
 import ./script { Script }
 import ./wording
@@ -10,6 +10,23 @@ const max_orders = 100_000
 pub type Verdict = serializable(Order) | anomaly(closest: Order, Difference) | not_judged
 
 pub fn judge(script: Script, history: History) -> Verdict {
+  // An outcome is only serializable if the named order agrees with it.
+  claim if result is :serializable(order) {
+    tried(history, setup_tables(script), order) is some(trial) and trial.difference is none
+  }
+
+  // It's only an anomaly if no order agrees. The named one has this difference, and none is closer.
+  claim if result is :anomaly(closest, difference) {
+    setup = setup_tables(script)
+    tried(history, setup, closest) is some(named)
+      and named.difference == difference
+      and every order: Order {
+        if tried(history, setup, order) is some(other) {
+          other.difference is not none and other.agreed <= named.agreed
+        }
+      }
+  }
+
   if has_too_many_orders(history.sequences.map(sequence => sequence.size)) { return :not_judged }
   best = best_order(history, setup_tables(script))
   difference = best.difference else return :serializable(best.order)
