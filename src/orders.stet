@@ -102,8 +102,8 @@ pub fn best_order(history: History, setup: Tables) -> Trial {
   var pending = List<Branch>(), closest: Trial? = none
 
   // Transactions that don't affect each other lead to the same point in any order, and a later
-  // order can find nothing new from there. Only the latest point is kept for each set of
-  // transactions.
+  // order can find nothing new from there. To save memory, this only keeps the latest point for
+  // each set of transactions.
   var explored = Map<List<Size>, Point>()
   spec var visited = List<Point>()
   loop {
@@ -116,7 +116,8 @@ pub fn best_order(history: History, setup: Tables) -> Trial {
       known.is_handled(history, closest, visited + [point], pending)
     }
 
-    is_closer = closest is none or point.agreed > (closest?.agreed else 0)
+    // Once a query differs, the rest of an order only matters if it will be named.
+    is_closer = if closest is some(best) { point.agreed > best.agreed } else { true }
     if point.is_end(history) {
       difference = point.difference(history)
       if difference is none { return Trial { order, agreed: point.agreed, difference } }
@@ -124,11 +125,6 @@ pub fn best_order(history: History, setup: Tables) -> Trial {
     } else if (point.so_far is :agrees(_) or is_closer) and explored.get(point.taken) != point {
       explored[point.taken] = point
       point.add_branches(history, order.size, edit pending)
-    }
-
-    prove point.is_handled(history, closest, visited + [point], pending)
-    prove every known in visited {
-      known.is_handled(history, closest, visited + [point], pending)
     }
 
     spec visited = visited + [point]
