@@ -20,6 +20,8 @@ spec fn reached(history: History, setup: Tables, turns: [Size]) -> Point? {
   }
 
   last = turns.last() else return at_start(history, setup)
+  sequence = try history.sequences.get(last)
+  if turns.count(it => it == last) > sequence.size { return none }
   after_turn(try reached(history, setup, turns[..turns.size - 1]), history, last)
 }
 

@@ -27,6 +27,9 @@ pub fn judge(script: Script, history: History) -> Verdict {
       }
   }
 
+  // Nothing but the limit keeps an outcome from being judged.
+  claim (result is :not_judged) == has_too_many_orders(history.sequences.map(it => it.size))
+
   if has_too_many_orders(history.sequences.map(sequence => sequence.size)) { return :not_judged }
   best = best_order(history, setup_tables(script))
   difference = best.difference else return :serializable(best.order)
