@@ -62,8 +62,10 @@ Listed 2 schedules: 2 outcomes.
 | `--enumerate` | Enumerate, even though the script lists schedules. |
 | `--limit N` | Enumerate at most N schedules, 1000 by default. Earlier sessions are tried first, so these are the first N and not a fair sample. The last line says whether any were left. |
 | `--transcripts all\|first\|off` | The default is `all` for listed schedules, and for enumerated ones the `first` of each outcome. |
+| `--serial` | Say of each outcome whether it's serializable or an [anomaly](#anomalies). |
+| `--anomalies` | The same, but leave out the serializable outcomes and their schedules' transcripts, whatever `--transcripts` says. Impossible schedules still print. Schedules and outcomes keep their numbers, and the last two lines and `--limit` count them all. |
 
-It exits with 1 if a listed schedule is impossible, 2 for a mistake in the script or the command line, and 3 if output was lost. A session's errors are results, so they exit with 0.
+It exits with 1 if a listed schedule is impossible, 2 for a mistake in the script or the command line, and 3 if output was lost. A session's errors and anomalies are results, so they exit with 0.
 
 ## Scripts
 Declare each table and step before it's used. Keywords can be in any case, but names are case-sensitive. Line breaks and the `;` after a statement are optional, except that a `savepoint` right after a `rollback` needs a `;` or a line break before it, so `rollback savepoint s` is refused as a `rollback to` that lacks its `to`. A comment starts with `#`.
@@ -110,6 +112,28 @@ Reused keys are understood to differ from PostgreSQL in two ways, though neither
 - With a snapshot per statement, one that waits while its row is deleted and inserted again goes on with the new row. PostgreSQL would pass over it.
 - With a snapshot per transaction, inserting a key whose committed row was deleted after the snapshot is a write conflict. PostgreSQL would allow the insert.
 
+## Anomalies
+An outcome is an anomaly if it couldn't happen with its transactions run one at a time. With `--serial`, a verdict follows each outcome's final rows. The first outcome above gets:
+
+```
+  anomaly, closest to: ann (a3), bob (b2)
+  which gives: b1 update accounts set balance = balance - 50 where id = 1 and balance >= 50 -> updated 0 rows
+```
+
+- **What counts.** A query is a select, an insert, an update or a delete that wasn't skipped. A transaction counts if it committed and had a query, even if it only read. It's named by its session and the step that committed it.
+- **Orders.** An order runs the counted transactions one at a time from the setup rows, keeping each session's own in sequence. Where two orders first differ, the one whose session is declared earlier comes first. A transaction starts with the variables that it really started with, and repeats its statements, savepoints included.
+- **Agreeing.** An order agrees if each query gets the result or the error that the outcome shows, even one that a `rollback to` later undid, and the final rows are the outcome's. A query that had a write conflict just fails again, and counts as agreeing. Only results matter, so an order can agree by coincidence.
+
+| Verdict | |
+|-|-|
+| `serializable: ORDER` | The first order that agrees, or `no transactions` if nothing counts. |
+| `anomaly, closest to: ORDER` | No order agrees. This is the first of those in which most queries agree before the first difference. `which gives:` shows that query's result or, if every query agrees, the rows of the first declared table that differs. |
+| `not judged: more than 100,000 orders` | That's the limit, even if the first order would agree. Eight sessions with a transaction each are within it, and nine aren't. |
+
+If sessions end inside a transaction that has begun a query, even a failed or waiting one, the verdict is followed by `left open, and not counted: ann, cy`. The line before the report's last counts the verdicts. An impossible schedule gets none.
+
+Each outcome is searched separately, so judging is slowest when there are thousands that only their final rows tell apart. The 5,040 outcomes of seven such transactions take about half a minute.
+
 ## What's proved, and what's tested
 These are proved for every parsed script, of runs that end without a panic. `stet prove --list-claims` prints the claims. Those about queries and rollbacks cover one statement as it's performed. That its result then reaches the report is only tested.
 
@@ -147,4 +171,11 @@ Only tested: that the session that's named is the first in line, the order in wh
 
 Only tested: that enumeration finds each schedule once, and says when it stopped at the limit.
 
-**Parsing, grouping and all of the report's wording are only tested.** Random scripts are run on a second, plain model. They have two tables, variables, totals, branches, savepoints and inserts of several rows. 10,000 of them are compared by their transcripts, with who still holds or waits after every step, and so are 2,000 in which many sessions wait for the same rows. In those, a test that doesn't use the plain model checks that nobody loses a place in line. Another 2,000 are compared by the command's whole output, byte for byte, and its exit code. The textbook anomalies are compared with their known results. The plain model follows this page too, and nothing has been compared with a running database.
+**Verdicts**
+- An outcome is only called serializable if the named order agrees when it's replayed, and only an anomaly if no order does. The closest order gives the difference that's reported, and no order has more queries that agree. An order has each counted transaction once.
+- A replayed transaction agrees just if each of its queries gets the recorded result, and a whole order only if it also leaves each table's recorded rows.
+- With or without judging, each schedule is a new run of just its steps, as above.
+
+Those compare the search with replaying each order alone, by the same code. Only tested: which transactions count or are left open, what's recorded of them, that a replay takes them in sequence from the setup rows and gives the right results, rows and count of queries, that the named order is the first of its kind, the counting of orders for the limit, and that a schedule without overlapping transactions is never an anomaly.
+
+**Parsing, grouping and all of the report's wording are only tested.** Random scripts are run on a second, plain model. They have two tables, variables, totals, branches, savepoints and inserts of several rows. 10,000 of them are compared by their transcripts, with who still holds or waits after every step, and so are 2,000 in which many sessions wait for the same rows. In those, a test that doesn't use the plain model checks that nobody loses a place in line. Another 2,000 are compared by the command's whole output, byte for byte, and its exit code, and 1,000 of those again with each of `--serial` and `--anomalies`. The plain model judges by running every order in full, and 5,000 more scripts, whose transactions mostly commit, are compared by their verdicts. The textbook anomalies are compared with their known results. The plain model follows this page too, and nothing has been compared with a running database.
