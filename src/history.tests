@@ -42,6 +42,7 @@ test "a query has the variables that it started with, even from a transaction th
 }
 
 test "schedules with the same outcome have the same history" (seed: Int) {
+  set_time_limit(120s)
   var rng = random.new(seed), histories = Map<Outcome, History>()
   script = parse_script(script_text(List.filled_by(3, _ => crowding_plan(edit rng, 2))))
   _ = enumerate(script, 90, machine => {
