@@ -1,7 +1,7 @@
 # Notes
 
 ## Open questions
-None.
+- What should `skip locked` do at a free row that another session is ahead of it in line for? It was asked to take any row that nobody else holds "there and then", but rule 8 forbids that here. For now it gives way, as `for update` does, and resumes before the schedule's next step. It then skips the row if that's held, and otherwise goes on as usual. Skipping at once would keep rule 8 too, but would report as locked a row that nobody holds.
 
 ## Rules that must always hold
 1. A session sees its own writes, and never another's uncommitted ones.
@@ -15,6 +15,9 @@ None.
 9. An outcome is called serializable only if the named order gives its counted transactions' results and its final rows, and an anomaly only if no order does.
 10. A schedule in which no two transactions overlap is never an anomaly.
 11. Judging changes nothing that any schedule reads, waits for or commits.
+12. A select with `skip locked` never leaves its session blocked, and never gets a deadlock.
+13. It never returns a row that another session holds, and when it returns, its session holds every row that it took.
+14. With `limit N`, it takes at most N rows, and locks no others.
 
 ## Other rules
 - Sessions that one statement releases run in the order that they joined their lines, by waiting or giving way, even if the rows differ.
@@ -22,7 +25,7 @@ None.
 - A select that fails or is skipped leaves its variables as they were. Using one that has no value is an error of the session, and an `if` that does so takes neither side. It isn't used if no row needs it, or if an `and` or an `or` is already decided. A variable that `into` names twice gets the later value.
 - Division rounds toward zero. Overflow and division by zero are errors of the session. The sum of no rows is 0.
 - An impossible schedule has no outcome, and its transcript is printed even with `--transcripts off`. `--limit` doesn't apply to listed schedules.
-- Keywords can't be names, apart from `snapshot`, `per`, `statement`, `transaction`, `count` and `sum`. Steps' names are unique across the script.
+- Keywords can't be names, apart from `snapshot`, `per`, `statement`, `transaction`, `count`, `sum`, `skip`, `locked` and `limit`. Before a `:`, `skip` or `limit` is the next step's name. Steps' names are unique across the script.
 - `--` is refused outside a comment, since it isn't one here. A line runs to the next LF, so a CR alone doesn't end a comment, or separate `rollback` from `savepoint`.
 - A select, an update or a delete reads its whole table, even for one key, so its time grows with the table.
 - Parentheses and branches nest to about 200 levels, where each `else if` counts as one.
@@ -30,3 +33,5 @@ None.
 - A transaction whose queries were all skipped hasn't begun one, so it isn't named as left open.
 - `which gives:` never marks its statement as `(resumed)`, since nothing waits in an order.
 - `--anomalies` keeps the outcomes that weren't judged, and `--transcripts` still chooses among the schedules that it keeps.
+- A `skip locked` that has given way doesn't go back for a row that it skipped. A row that it then passes over doesn't count toward its `limit`, and is listed before the skipped ones.
+- A `limit` has to fit in 64 bits, like any other number in a script.
