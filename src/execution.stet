@@ -26,6 +26,8 @@ pub type Execution {
   taken: List<Row> = [],
   // Targets that had been deleted, or no longer matched, when their turn came.
   pub readonly passed_over: List<RowId> = [],
+  // Targets that another session held when their turn came, if the query skips those.
+  pub readonly skipped: List<RowId> = [],
 }
 
 pub fn Execution.new(
@@ -111,10 +113,11 @@ pub fn Execution.advance(
     invariant has_jumped_no_line(@view.session, lines, old store, store)
 
     id = RowId { table_id: @query.source.id, key: target[0] }
-    if @query.verb is :select(select) and not select.is_locking {
+    if @query.verb is :select(select) and select.locking is :plain {
       @taken.push(target)
     } else if @wait_before(id, store) is some(wait) {
-      return :held(wait)
+      if not @query.skips_locked() { return :held(wait) }
+      @skipped.push(id)
     } else if not store.is_held_by(@view.session, id)
         and lines.first_ahead_of(@view.session, id) is some(first) {
       return :line(first, id)

@@ -63,7 +63,7 @@ type SessionLog {
 
 fn SessionLog.add(edit self, event: Event) {
   match event.effect {
-    :replied(reply, _) => @add_answer(event, :replied(reply))
+    :replied(reply, _, _) => @add_answer(event, :replied(reply))
     :failed(fault, _) => @add_answer(event, :failed(fault))
     :waits(_) | :gives_way(_, _) => @has_begun_query = true
     :rolled_back_to(name, _) => @operations.push(:rollback_to(name))

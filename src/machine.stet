@@ -11,7 +11,7 @@ import ./waits { Wait, Waits }
 part machine_terms
 
 pub type Effect =
-  | replied(Reply, passed_over: List<RowId>)
+  | replied(Reply, passed_over: List<RowId>, skipped: List<RowId>)
   | waits(Wait)
   | gives_way(first: SessionId, row: RowId)
   | failed(Fault, lost: List<RowId>)
@@ -390,10 +390,10 @@ fn Machine.perform_query(edit self, session: SessionId, query: Frozen<Query>) ->
   }
 
   // A plain select's reply is made from what its session sees, and from nothing else in the store.
-  claim if succeeds and query.verb is :select(select) and not select.is_locking {
+  claim if succeeds and query.verb is :select(select) and select.locking is :plain {
     variables = (old @sessions)[session].variables
     seen = (old @store).scan(session, query.source.id, (old self).due_view(session).snapshot)
-    result is :replied(:rows(rows), _)
+    result is :replied(:rows(rows), _, _)
       and rows == query.selected(select.output, query.matching(seen, variables), variables)
   }
 
@@ -408,8 +408,10 @@ fn Machine.perform_query(edit self, session: SessionId, query: Frozen<Query>) ->
   view = @view(session)
   edit progress = @sessions[session]
   var execution = progress.paused.take() else Execution.new(query, view, @store, progress.variables)
-  obstacle = execution.advance(edit @store, @lines, progress.variables)
-    else return :replied(execution.finish(edit progress.variables), execution.passed_over)
+  obstacle = execution.advance(edit @store, @lines, progress.variables) else {
+    reply = execution.finish(edit progress.variables)
+    return :replied(reply, execution.passed_over, execution.skipped)
+  }
 
   if obstacle is :held(wait) and @waits.add(session, wait) is some(circle) {
     fail Fault.deadlock(circle)

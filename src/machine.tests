@@ -24,8 +24,8 @@ fn Machine.play(edit self, session: SessionId) -> List<(SessionId, Effect)> {
   @events[before..].map(event => (event.step.session, event.effect))
 }
 
-fn read(n: Int) -> Effect { :replied(:rows([[n]]), []) }
-const updated: Effect = :replied(:updated(1), [])
+fn read(n: Int) -> Effect { :replied(:rows([[n]]), [], []) }
+const updated: Effect = :replied(:updated(1), [], [])
 fn waits_for(holder: SessionId, key: Int) -> Effect { :waits(Wait { holder, row: row_id(key) }) }
 fn gives_way(first: SessionId, key: Int) -> Effect { :gives_way(first, row_id(key)) }
 
@@ -208,7 +208,7 @@ test "a statement that gives way keeps its rows and its snapshot, and only then 
   for session in [0, 1] { _ = machine.play(session) }
   turns = machine.play(0)
   expect turns[1] == (0, gives_way(1, 2))
-  expect turns[5..] == [(1, waits_for(0, 1)), (0, :replied(:updated(2), [row_id(2)]))]
+  expect turns[5..] == [(1, waits_for(0, 1)), (0, :replied(:updated(2), [row_id(2)], []))]
 }
 
 test "a session that has to wait again for the same row keeps its place in line" {
@@ -281,6 +281,23 @@ test "a resumed insert reports a locked key from the middle of its line, and the
   expect machine.play(0)[2..]
     == [(2, waits_for(1, 1)), (3, :failed(:duplicate_key(row_id(1)), [])), (4, waits_for(1, 1))]
   expect machine.play(1) == [(1, :committed), (2, updated), (4, waits_for(2, 1))]
+}
+
+test "skip locked gives way at a free row with a line, and then skips, takes or passes over it" {
+  (first_in_line, expected): (Str, Effect) = each(
+    ("update t set n = 21 where id = 2", :replied(:rows([[10], [30]]), [], [row_id(2)])),
+    ("update t set n = 21 where id = 2; commit", :replied(:rows([[10], [21], [30]]), [], [])),
+    ("delete from t where id = 2; commit", :replied(:rows([[10], [30]]), [row_id(2)], [])),
+  )
+  script = script_of("statement", [
+    "select n from t where id = 2 for update | commit; select n from t for update skip locked",
+    first_in_line,
+  ])
+  var machine = Machine.new(script)
+  for session in [0, 1] { _ = machine.play(session) }
+  turns = machine.play(0)
+  expect turns[1] == (0, gives_way(1, 2)) and turns.last() == (0, expected)
+  expect machine.waits.by_waiter.is_empty()
 }
 
 // Reads the events as a user would, and checks that each session leaves the line for a row from its

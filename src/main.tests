@@ -864,6 +864,110 @@ test "--anomalies keeps an outcome that isn't judged, with who it left open" wit
   })
 }
 
+test "skip locked skips what others have written or locked, and takes its own rows" with scenarios {
+  script = """
+    table t (id, n) values (1, 0), (2, 0), (3, 0), (4, 0), (5, 0), (6, 9)
+    session ann snapshot per statement \{
+      a1: update t set n = 7 where id = 1; delete from t where id = 2; select * from t where id = 3 or id = 6 for update; insert into t values (7, 0)
+      a2: update t set n = 2 where id = 5; commit
+    }
+    session bob snapshot per statement \{
+      b1: update t set n = 1 where id = 4; select * from t where n < 5 for update skip locked
+      b2: commit
+    }
+    schedule a1 b1 a2 b2
+    """
+  expected = """
+    Schedule 1: a1 b1 a2 b2
+      a1  ann  update t set n = 7 where id = 1 -> updated 1 row
+      a1  ann  delete from t where id = 2 -> deleted 1 row
+      a1  ann  select * from t where id = 3 or id = 6 for update -> read (3, 0), (6, 9)
+      a1  ann  insert into t values (7, 0) -> inserted 1 row
+      b1  bob  update t set n = 1 where id = 4 -> updated 1 row
+      b1  bob  select * from t where n < 5 for update skip locked -> read (4, 1), (5, 0); skips locked t[1], t[2], t[3]
+      a2  ann  update t set n = 2 where id = 5 -> waits for bob on t[5]
+      b2  bob  commit -> committed
+      a2  ann  (resumed) update t set n = 2 where id = 5 -> updated 1 row
+      a2  ann  commit -> committed
+      final t: (1, 7), (3, 0), (4, 1), (5, 2), (6, 9), (7, 0)
+
+    Outcome 1, from 1 schedule
+      ann: a1 updated 1 row; a1 deleted 1 row; a1 read (3, 0), (6, 9); a1 inserted 1 row; a2 updated 1 row; a2 committed
+      bob: b1 updated 1 row; b1 read (4, 1), (5, 0); b2 committed
+      final t: (1, 7), (3, 0), (4, 1), (5, 2), (6, 9), (7, 0)
+      Schedule 1: a1 b1 a2 b2
+
+    Listed 1 schedule: 1 outcome.
+
+    """
+  expect_report(script, expected)
+}
+
+test "skip locked closes no circle" with scenarios {
+  script = """
+    table jobs (id, done) values (1, 0), (2, 0), (3, 0)
+    session ann snapshot per statement \{
+      a1: update jobs set done = 1 where id = 1
+      a2: select * from jobs for update skip locked
+      a3: commit
+    }
+    session bob snapshot per statement \{
+      b1: update jobs set done = 2 where id = 2
+      b2: update jobs set done = done + 10 where id = 1
+      b3: commit
+    }
+    schedule a1 b1 b2 a2 a3 b3
+    """
+  expected = """
+    Schedule 1: a1 b1 b2 a2 a3 b3
+      a1  ann  update jobs set done = 1 where id = 1 -> updated 1 row
+      b1  bob  update jobs set done = 2 where id = 2 -> updated 1 row
+      b2  bob  update jobs set done = done + 10 where id = 1 -> waits for ann on jobs[1]
+      a2  ann  select * from jobs for update skip locked -> read (1, 1), (3, 0); skips locked jobs[2]
+      a3  ann  commit -> committed
+      b2  bob  (resumed) update jobs set done = done + 10 where id = 1 -> updated 1 row
+      b3  bob  commit -> committed
+      final jobs: (1, 11), (2, 2), (3, 0)
+
+    Outcome 1, from 1 schedule
+      ann: a1 updated 1 row; a2 read (1, 1), (3, 0); a3 committed
+      bob: b1 updated 1 row; b2 updated 1 row; b3 committed
+      final jobs: (1, 11), (2, 2), (3, 0)
+      Schedule 1: a1 b1 b2 a2 a3 b3
+
+    Listed 1 schedule: 1 outcome.
+
+    """
+  expect_report(script, expected)
+}
+
+test "skip, locked and limit are still names" with scenarios {
+  script = """
+    table skip (id, locked, limit) values (1, 0, 5), (2, 0, 6)
+    session ann snapshot per statement \{
+      a1: select limit from skip where id = 1 for update
+      skip: select limit from skip where locked = 0 for update skip locked
+      limit: commit
+    }
+    """
+  expected = """
+    Schedule 1: a1 skip limit
+      a1     ann  select limit from skip where id = 1 for update -> read (5)
+      skip   ann  select limit from skip where locked = 0 for update skip locked -> read (5), (6)
+      limit  ann  commit -> committed
+      final skip: (1, 0, 5), (2, 0, 6)
+
+    Outcome 1, from 1 schedule
+      ann: a1 read (5); skip read (5), (6); limit committed
+      final skip: (1, 0, 5), (2, 0, 6)
+      Schedule 1: a1 skip limit
+
+    Enumerated 1 schedule, which is all of them: 1 outcome.
+
+    """
+  expect_report(script, expected)
+}
+
 fn random_transcripts(edit rng: random.Rng) -> Text { ["all", "first", "off"][rng.below(3)] }
 
 // Enumerates a random script, up to a limit that's often at its last schedule. Returns the report.

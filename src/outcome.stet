@@ -28,7 +28,7 @@ pub fn outcome_of(machine: Machine) -> Outcome {
 // Which statements a session skips, and which way it branches, follow from its earlier results.
 fn result_of(script: Script, effect: Effect) -> Text? {
   match effect {
-    :replied(reply, _) => wording.reply(reply)
+    :replied(reply, _, _) => wording.reply(reply)
     :failed(:deadlock(_), _) => "error: deadlock"
     :failed(fault, _) => "error: {wording.fault(script, fault)}"
     :committed => "committed"

@@ -19,7 +19,10 @@ pub type Verb =
   | update(List<Assignment>)
   | delete
 
-pub data Select { output: Output, into: List<Text>, is_locking: Bool }
+pub data Select { output: Output, into: List<Text>, locking: Locking }
+
+// `skip_locked` locks rows as `for_update` does, but skips one where that would wait.
+pub type Locking = plain | for_update | skip_locked
 
 // Totals add each expression up over the rows, so count(*) is the total of 1.
 pub type Output = each_row(List<Expression>) | totals(List<Expression>)
@@ -27,7 +30,11 @@ pub type Output = each_row(List<Expression>) | totals(List<Expression>)
 pub data Assignment { column: Size, value: Expression }
 
 pub spec fn Query.is_plain_select(self) -> Bool {
-  @verb is :select(select) and not select.is_locking
+  @verb is :select(select) and select.locking is :plain
+}
+
+pub fn Query.skips_locked(self) -> Bool {
+  @verb is :select(select) and select.locking is :skip_locked
 }
 
 pub fn Query.scope(self, row: [Int], variables: Variables) -> Scope {

@@ -1,7 +1,7 @@
 // Parses select, insert, update and delete, and checks their tables, columns and variables.
 import ./expression { Condition, Expression }
 import ./expression_parser { parse_condition, parse_expression }
-import ./query { Assignment, Output, Query, Select, Table }
+import ./query { Assignment, Locking, Output, Query, Select, Table }
 import ./reader { Name, Reader }
 
 // Returns none if what comes next isn't a query. `variables` are those that the session has set so
@@ -76,9 +76,20 @@ fn parse_select(edit input: Reader, tables: [Table], edit names: List<Name>) -> 
   }
 
   filter = parse_filter(edit input, edit names)
-  is_locking = input.eat("for")
-  if is_locking { input.need("update") }
-  Query { source, verb: :select(Select { output, into, is_locking }), filter }
+  Query {
+    source,
+    verb: :select(Select { output, into, locking: parse_locking(edit input) }),
+    filter,
+  }
+}
+
+// The words after `for update` aren't reserved, so one may be the next step's name.
+fn parse_locking(edit input: Reader) -> Locking {
+  if not input.eat("for") { return :plain }
+  input.need("update")
+  if input.is_at_label() or not input.eat("skip") { return :for_update }
+  input.need("locked")
+  :skip_locked
 }
 
 fn parse_output(edit input: Reader, edit names: List<Name>) -> Output {

@@ -25,7 +25,7 @@ test "each kind of query" {
     == :select(Select {
       output: :totals([:literal(1), :column("count")]),
       into: ["@a", "@b"],
-      is_locking: true,
+      locking: :for_update,
     })
 
   expect parse("select * from stock") == parse("select id, count from stock")
@@ -47,4 +47,5 @@ test "shapes are checked" {
   expect mistake("insert into stock values (1)") == "26: a row of stock has 2 values"
   expect mistake("update stock set id = 2") == "18: a key can't be updated: delete and insert"
   expect mistake("update stock set count = 1, count = 2") == "29: 'count' is set twice"
+  expect mistake("select * from stock for update skip;") == "36: expected 'locked', but found ';'"
 }

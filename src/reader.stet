@@ -73,8 +73,14 @@ pub fn Reader.is_at_name(self) -> Bool {
   not word.is_empty() and not word[0].is_digit() and not reserved.has(word.lower_ascii())
 }
 
-pub fn Reader.eat_name(edit self) -> Bool {
+fn Reader.eat_name(edit self) -> Bool {
   @is_at_name() and not @scanner.eat_word(word_bytes).is_empty()
+}
+
+// A label starts a step.
+pub fn Reader.is_at_label(self) -> Bool {
+  var ahead = copy self
+  ahead.eat_name() and ahead.eat(":")
 }
 
 pub fn Reader.name(edit self, what: Str) -> Name {

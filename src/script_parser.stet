@@ -83,7 +83,7 @@ fn Parser.parse_session(edit self) {
   @variables = Set()
   var steps = List<Step>()
   while steps.is_empty() or not @input.eat("}") {
-    if not @is_at_label() {
+    if not @input.is_at_label() {
       fail @input.expected(
         if steps.is_empty() { "a step, as in 'a1: commit'" } else { "a statement, a step or '}'" }
       )
@@ -109,11 +109,6 @@ fn Parser.parse_isolation(edit self) -> Isolation {
   }
 
   fail @input.expected("'snapshot per statement' or 'snapshot per transaction'")
-}
-
-fn Parser.is_at_label(self) -> Bool {
-  var ahead = copy @input
-  ahead.eat_name() and ahead.eat(":")
 }
 
 fn Parser.parse_statements(edit self) -> Block {

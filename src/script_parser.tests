@@ -92,6 +92,16 @@ test "'savepoint' can only follow 'rollback' after a ';' or a line break" {
   }
 }
 
+test "a step that's named skip can follow 'for update'" {
+  name = each("skip", "SKIP", "locked")
+  script = parse_script(
+    "table t (id) session s snapshot per statement \{ "
+      + "a: select * from t for update {name}{each(gaps)}: commit }"
+  )
+  expect script.sessions[0].steps.map(step => step.name) == ["a", name]
+  expect script.sessions[0].steps[0].statements[0].text == "select * from t for update"
+}
+
 test "other lines may have both words" {
   line = each(
     "rollback to savepoint s",

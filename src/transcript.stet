@@ -23,7 +23,9 @@ pub fn event_lines(machine: Machine) -> List<Text> {
 
 fn describe(script: Script, effect: Effect) -> Text {
   match effect {
-    :replied(reply, passed_over) => wording.reply(reply) + aside(script, "passes over", passed_over)
+    :replied(reply, passed_over, skipped) => wording.reply(reply)
+      + aside(script, "passes over", passed_over)
+      + aside(script, "skips locked", skipped)
     :waits(wait) => "waits {wording.wait(script, wait)}"
     :gives_way(first, row) =>
       "gives way to {script.sessions[first].name} on {wording.row_id(script, row)}"
