@@ -71,7 +71,9 @@ pub spec fn has_jumped_no_line(
   }
 }
 
-// Takes rows until all are done, or it has to wait or give way for one.
+fn Execution.is_at_limit(self) -> Bool { @query.limit() == @taken.size }
+
+// Takes rows until all are done or it's at its limit, or it has to wait or give way for one.
 pub fn Execution.advance(
   edit self,
   edit store: Store,
@@ -109,7 +111,7 @@ pub fn Execution.advance(
       and identical(store, old store)
   }
 
-  while @targets.get(@next) is some(target) {
+  while not @is_at_limit() and @targets.get(@next) is some(target) {
     invariant has_jumped_no_line(@view.session, lines, old store, store)
 
     id = RowId { table_id: @query.source.id, key: target[0] }
@@ -225,7 +227,7 @@ fn Execution.take_row(
 
 // Call this once `advance` meets no obstacle.
 pub fn Execution.finish(self, edit variables: Variables) -> Reply {
-  require @next == @targets.size
+  require @next == @targets.size or @is_at_limit()
 
   claim never fails Fault.deadlock(_)
   claim if succeeds and @query.verb is :select(select) {

@@ -83,6 +83,17 @@ test "a row that's gone or no longer matches is passed over" {
   expect waiting.finish(edit bench.variables) == :rows([[2]])
 }
 
+test "past its limit, a select only tests its filter" {
+  var bench = Bench.new()
+  clause = "for update skip locked limit 1"
+  expect bench.run(ann, "select 1 / (2 - id) from pairs {clause}") == :rows([[1]])
+  expect bench.store.held_by(ann) == [row_id(1)]
+  expect bench.run(
+    ann,
+    "select id from pairs where 1 / (2 - id) = 1 {clause}",
+  ) fails Fault.division_by_zero
+}
+
 test "with a snapshot per transaction, the first to commit a write wins" {
   var bench = Bench.new()
   _ = bench.run(ann, "delete from pairs where id = 1")

@@ -300,6 +300,18 @@ test "skip locked gives way at a free row with a line, and then skips, takes or 
   expect machine.waits.by_waiter.is_empty()
 }
 
+test "a limit counts the rows taken before giving way, but not one that's passed over" {
+  script = script_of("statement", [
+    "insert into t values (4, 40), (5, 50); commit; select n from t where id = 2 for update "
+      + "| commit; select id from t where n > 0 for update skip locked limit 2",
+    "update t set n = 0 where id = 2; commit; delete from t where id = 3",
+  ])
+  var machine = Machine.new(script)
+  for session in [0, 1] { _ = machine.play(session) }
+  expect machine.play(0).last() == (0, :replied(:rows([[1], [4]]), [row_id(2)], [row_id(3)]))
+  expect machine.store.held_by(0) == [row_id(1), row_id(4)]
+}
+
 // Reads the events as a user would, and checks that each session leaves the line for a row from its
 // front, and only gives way to the one that's there. Returns how many left somebody behind.
 fn check_lines(events: [Event]) -> Size {

@@ -22,7 +22,9 @@ pub type Verb =
 pub data Select { output: Output, into: List<Text>, locking: Locking }
 
 // `skip_locked` locks rows as `for_update` does, but skips one where that would wait.
-pub type Locking = plain | for_update | skip_locked
+pub type Locking = plain | for_update | skip_locked(RowLimit?)
+
+pub type RowLimit = Int where it >= 1
 
 // Totals add each expression up over the rows, so count(*) is the total of 1.
 pub type Output = each_row(List<Expression>) | totals(List<Expression>)
@@ -34,7 +36,12 @@ pub spec fn Query.is_plain_select(self) -> Bool {
 }
 
 pub fn Query.skips_locked(self) -> Bool {
-  @verb is :select(select) and select.locking is :skip_locked
+  @verb is :select(select) and select.locking is :skip_locked(_)
+}
+
+// Returns the most rows that the query may take, if it says.
+pub fn Query.limit(self) -> RowLimit? {
+  if @verb is :select(select) and select.locking is :skip_locked(limit) { limit } else { none }
 }
 
 pub fn Query.scope(self, row: [Int], variables: Variables) -> Scope {

@@ -1,7 +1,7 @@
 // Parses select, insert, update and delete, and checks their tables, columns and variables.
 import ./expression { Condition, Expression }
 import ./expression_parser { parse_condition, parse_expression }
-import ./query { Assignment, Locking, Output, Query, Select, Table }
+import ./query { Assignment, Locking, Output, Query, RowLimit, Select, Table }
 import ./reader { Name, Reader }
 
 // Returns none if what comes next isn't a query. `variables` are those that the session has set so
@@ -76,11 +76,8 @@ fn parse_select(edit input: Reader, tables: [Table], edit names: List<Name>) -> 
   }
 
   filter = parse_filter(edit input, edit names)
-  Query {
-    source,
-    verb: :select(Select { output, into, locking: parse_locking(edit input) }),
-    filter,
-  }
+  locking = parse_locking(edit input)
+  Query { source, verb: :select(Select { output, into, locking }), filter }
 }
 
 // The words after `for update` aren't reserved, so one may be the next step's name.
@@ -89,7 +86,19 @@ fn parse_locking(edit input: Reader) -> Locking {
   input.need("update")
   if input.is_at_label() or not input.eat("skip") { return :for_update }
   input.need("locked")
-  :skip_locked
+  if input.is_at_label() or not input.eat("limit") { return :skip_locked(none) }
+  :skip_locked(parse_limit(edit input))
+}
+
+fn parse_limit(edit input: Reader) -> RowLimit {
+  offset = input.offset()
+  message = "a limit has to be a 64-bit integer that's written out, and at least 1"
+  number = input.number() catch _ { fail input.error_at(offset, message) }
+
+  // A number may be just the start of what was written, as in `1 + 1` or `1.5`.
+  is_alone = input.is_at_word() or input.is_at(";") or input.is_at("}") or input.is_at_end()
+  if not is_alone { fail input.error_at(offset, message) }
+  RowLimit.of(number) else fail input.error_at(offset, message)
 }
 
 fn parse_output(edit input: Reader, edit names: List<Name>) -> Output {

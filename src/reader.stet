@@ -68,10 +68,15 @@ pub fn Reader.is_at(self, token: Str) -> Bool {
   ahead.eat(token)
 }
 
+// A word is a keyword or a name.
+pub fn Reader.is_at_word(self) -> Bool { is_word(@peek_word()) }
+
 pub fn Reader.is_at_name(self) -> Bool {
   word = @peek_word()
-  not word.is_empty() and not word[0].is_digit() and not reserved.has(word.lower_ascii())
+  is_word(word) and not reserved.has(word.lower_ascii())
 }
+
+fn is_word(text: Str) -> Bool { not text.is_empty() and not text[0].is_digit() }
 
 fn Reader.eat_name(edit self) -> Bool {
   @is_at_name() and not @scanner.eat_word(word_bytes).is_empty()

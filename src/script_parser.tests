@@ -92,14 +92,53 @@ test "'savepoint' can only follow 'rollback' after a ';' or a line break" {
   }
 }
 
-test "a step that's named skip can follow 'for update'" {
-  name = each("skip", "SKIP", "locked")
+test "a step that's named skip, locked or limit can follow any locking select" {
+  name = each("skip", "SKIP", "locked", "limit")
+  select = "select * from t for update" + each("", " skip locked", " Skip LOCKED Limit 2")
   script = parse_script(
-    "table t (id) session s snapshot per statement \{ "
-      + "a: select * from t for update {name}{each(gaps)}: commit }"
+    "table t (id) session s snapshot per statement \{ a: {select} {name}{each(gaps)}: commit }"
   )
   expect script.sessions[0].steps.map(step => step.name) == ["a", name]
-  expect script.sessions[0].steps[0].statements[0].text == "select * from t for update"
+  expect script.sessions[0].steps[0].statements[0].text == select
+}
+
+test "a limit is a number written out, at least 1" {
+  select = "select * from stock for update skip locked limit"
+  good = each("1", "9223372036854775807", "2;", "2 commit", "2 # rows")
+  expect mistake_after("COMMIT", "{select} {good}") == "none"
+
+  bad = each(
+    "",
+    "0",
+    "-1",
+    "+1",
+    "@left",
+    "count",
+    "all",
+    "(1)",
+    "1 + 1",
+    "2 -1",
+    "1.5",
+    "1, 2",
+    "1 000",
+    "1_000",
+    "1e3",
+    "0x1",
+    "9223372036854775808",
+  )
+  expect mistake_after("COMMIT", "{select} {bad};").starts_with("9:56: a limit has to be")
+}
+
+test "no other statement gets a limit" {
+  statement = each(
+    "select * from stock",
+    "select * from stock for update",
+    "select * from stock for update skip locked limit 1",
+    "update stock set count = 0 where id > 0",
+    "delete from stock",
+    "insert into orders values (1)",
+  )
+  expect mistake_after("COMMIT", "{statement} limit 1").ends_with("but found 'limit'")
 }
 
 test "other lines may have both words" {
