@@ -1150,11 +1150,13 @@ test "a limit of 0 is a mistake in the script" with scenarios {
 fn random_transcripts(edit rng: random.Rng) -> Text { ["all", "first", "off"][rng.below(3)] }
 
 // Enumerates a random script, up to a limit that's often at its last schedule. Returns the report.
-fn compare_enumerated(seed: Int, judging: Str = "") -> Text {
+fn compare_enumerated(seed: Int, judging: Str = "", skips: Bool = false) -> Text {
   var rng = random.new(seed)
   session_count = 2 + rng.below(2)
-  plans =
-    List.filled_by(session_count, _ => random_plan(edit rng, 1 + rng.below(8 / session_count)))
+  plans = List.filled_by(
+    session_count,
+    _ => random_plan(edit rng, 1 + rng.below(8 / session_count), skips),
+  )
   all = all_orders(World.new(plans))
   limit = max(1, [1 + rng.below(all.size), all.size - 1, all.size, 1000][rng.below(4)])
   orders = all.first_items(limit)
@@ -1178,9 +1180,9 @@ fn compare_enumerated(seed: Int, judging: Str = "") -> Text {
 }
 
 // Lists random schedules, which may stop early, repeat or be impossible. Returns the report.
-fn compare_listed(seed: Int, judging: Str = "") -> Text {
+fn compare_listed(seed: Int, judging: Str = "", skips: Bool = false) -> Text {
   var rng = random.new(seed), turns = Order(), orders = List<Order>()
-  plans = List.filled_by(2 + rng.below(3), _ => random_plan(edit rng, 1 + rng.below(6)))
+  plans = List.filled_by(2 + rng.below(3), _ => random_plan(edit rng, 1 + rng.below(6), skips))
   for id, plan in plans { turns.grow_by(plan.steps.size, id) }
   var text = script_text(plans)
   for _ in 0..=rng.below(20) {
@@ -1241,5 +1243,19 @@ test "judged reports agree with the plain model, whose schedules know nothing of
     }
 
     expect ["anomaly, closest", "left open", "impossible:"].all(rare => reports.contains(rare))
+  })
+}
+
+test "so do reports in which selects skip locked rows" with scenarios {
+  set_time_limit(120s)
+  judging = each("", "--serial")
+  with_script("", () => {
+    var reports = ""
+    for seed in 0..250 {
+      reports += compare_enumerated(seed, judging, skips: true)
+      reports += compare_listed(seed, judging, skips: true)
+    }
+
+    expect reports.count("skips locked") >= 100
   })
 }

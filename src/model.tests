@@ -9,7 +9,13 @@ type Entry { slot: Slot, is_write: Bool, value: Int? }
 
 // A row, as its place and its column n.
 type Row = (Slot, Int)
-type Underway { left: List<Row>, got: List<Row> = [], passed: List<Slot> = [] }
+
+type Underway {
+  left: List<Row>,
+  got: List<Row> = [],
+  passed: List<Slot> = [],
+  skipped: List<Slot> = [],
+}
 
 table first_value(source: Table, key: Int) -> Int? {
   :t | -1 => 0
@@ -265,7 +271,7 @@ fn Client.start(self, op: Op, snapshot: Cells) -> Underway {
     else => panic("not a query")
   }
 
-  if op is :select(_, _, false) {
+  if op is :select(_, _, :no_lock) {
     Underway { left: [], got: found }
   } else {
     Underway { left: found }
@@ -286,6 +292,12 @@ fn World.query(edit self, id: Size, op: Op) -> Answer {
     owner = @clients.find_where(other => other.log.any(entry => entry.slot == slot))
     duplicate = Trouble { text: "duplicate key {slot.name()}" }
     if owner is some(holder) and holder != id {
+      if op is :select(_, _, :skip_locked(_)) {
+        @line.retain(it => it != (id, slot))
+        work.skipped.push(work.left.remove(0).0)
+        continue
+      }
+
       if op is :insert(_) and @clients[holder].last_write(slot) is none { fail duplicate }
       if @path(holder, id) is some(path) {
         fail Trouble { text: "deadlock", circle: " (s{id} waits for {path})" }
@@ -313,6 +325,7 @@ fn World.query(edit self, id: Size, op: Op) -> Answer {
     }
 
     _ = work.left.remove(0)
+    if op is :select(_, _, :skip_locked(some(limit))) and work.got.size >= limit { break }
   }
 
   count = work.got.size.with_noun("row", "rows")
@@ -324,7 +337,8 @@ fn World.query(edit self, id: Size, op: Op) -> Answer {
     else => panic("not a query")
   }
 
-  Answer { text, detail: listing("; passes over ", slot => work.passed.has(slot)) }
+  passed = listing("; passes over ", slot => work.passed.has(slot))
+  Answer { text, detail: passed + listing("; skips locked ", slot => work.skipped.has(slot)) }
 }
 
 fn World.stand_in_line(edit self, id: Size, slot: Slot, op: Op, work: Underway) {

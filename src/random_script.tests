@@ -35,8 +35,10 @@ pub type Output = whole_rows | into(Variable) | totals
 // `divide` divides 12 by n, so it can fail partway through the rows.
 pub type Change = add(Value) | set(Value) | divide
 
+pub type Lock = no_lock | for_update | skip_locked(limit: Int?)
+
 pub type Op =
-  | select(Rows, Output, is_locking: Bool)
+  | select(Rows, Output, Lock)
   | update(Rows, Change)
   | delete(Rows)
   | insert(List<(Slot, Value)>)
@@ -50,8 +52,8 @@ pub type Op =
 
 pub data Plan { has_one_snapshot: Bool, steps: List<List<Op>> }
 
-pub fn random_plan(edit rng: random.Rng, step_count: Size) -> Plan {
-  var author = Author { rng: random.new(rng.below(1 << 62)) }
+pub fn random_plan(edit rng: random.Rng, step_count: Size, skips: Bool = false) -> Plan {
+  var author = Author { rng: random.new(rng.below(1 << 62)), skips }
   steps = List.filled_by(step_count, _ => author.block())
   Plan { has_one_snapshot: rng.chance(0.5), steps }
 }
@@ -64,9 +66,16 @@ pub fn crowding_plan(edit rng: random.Rng, step_count: Size) -> Plan {
   Plan { has_one_snapshot: rng.chance(0.2), steps }
 }
 
+// The same, but it also takes rows as a queue's worker does, so that skipping meets those lines.
+pub fn worker_plan(edit rng: random.Rng, step_count: Size) -> Plan {
+  var author = Author { rng: random.new(rng.below(1 << 62)) }
+  steps = List.filled_by(step_count, _ => List.filled_by(1 + rng.below(4), _ => author.worker_op()))
+  Plan { has_one_snapshot: rng.chance(0.2), steps }
+}
+
 // A session whose transactions take two steps each, and mostly commit, even after an error.
-pub fn committing_plan(edit rng: random.Rng, transaction_count: Size) -> Plan {
-  var author = Author { rng: random.new(rng.below(1 << 62)) }, steps = List<List<Op>>()
+pub fn committing_plan(edit rng: random.Rng, transaction_count: Size, skips: Bool = false) -> Plan {
+  var author = Author { rng: random.new(rng.below(1 << 62)), skips }, steps = List<List<Op>>()
   for _ in 0..transaction_count {
     steps.push(author.recovering_block())
     steps.push(author.recovering_block() + author.recovering_block() + [Op.commit])
@@ -75,8 +84,9 @@ pub fn committing_plan(edit rng: random.Rng, transaction_count: Size) -> Plan {
   Plan { has_one_snapshot: rng.chance(0.5), steps }
 }
 
-// Writes one session. It only uses the variables that an earlier select has named.
-type Author { rng: random.Rng, named: List<Variable> = [] }
+// Writes one session. It only uses the variables that an earlier select has named. With `skips`,
+// some of its statements are selects that skip locked rows.
+type Author { rng: random.Rng, skips: Bool = false, named: List<Variable> = [] }
 
 fn Author.block(edit self) -> List<Op> {
   if @rng.chance(0.5) { [@op()] } else { [@op(), @op()] }
@@ -87,9 +97,10 @@ fn Author.recovering_block(edit self) -> List<Op> {
 }
 
 fn Author.op(edit self) -> Op {
+  if @skips and @rng.chance(0.25) { return @skipping_select() }
   match @rng.below(24) {
-    0..=3 => :select(@rows(), @output(), false)
-    4 => :select(@rows(), @output(), true)
+    0..=3 => :select(@rows(), @output(), :no_lock)
+    4 => :select(@rows(), @output(), :for_update)
     5..=10 => :update(@rows(), @change())
     11 => :delete(@rows())
     12 | 13 => @insert()
@@ -109,6 +120,22 @@ fn Author.crowding_op(edit self) -> Op {
     5 | 6 => :commit
     else => @op()
   }
+}
+
+fn Author.worker_op(edit self) -> Op {
+  if @rng.chance(0.25) { @skipping_select() } else { @crowding_op() }
+}
+
+// Most match several rows, or a limit would seldom matter.
+fn Author.skipping_select(edit self) -> Op {
+  rows = match @rng.below(3) {
+    0 => Rows { source: :t, filter: :every_row }
+    1 => Rows { source: :t, filter: :even }
+    else => @rows()
+  }
+
+  limit: Int? = if @rng.chance(0.3) { none } else { 1 + @rng.below(3) }
+  :select(rows, @output(), :skip_locked(limit))
 }
 
 fn Author.key(edit self) -> Int { keys[@rng.below(keys.size)] }
@@ -196,6 +223,15 @@ fn Output.text(self) -> Text {
   }
 }
 
+fn Lock.text(self) -> Text {
+  match self {
+    :no_lock => ""
+    :for_update => " for update"
+    :skip_locked(none) => " for update skip locked"
+    :skip_locked(some(limit)) => " for update skip locked limit {limit}"
+  }
+}
+
 fn Change.text(self) -> Text {
   match self {
     :add(value) => "n + {value.text()}"
@@ -208,10 +244,8 @@ fn block_text(ops: [Op]) -> Text { ops.map(op => op.text()).join("; ") }
 
 pub fn Op.text(self) -> Text {
   match self {
-    :select(
-      rows, output, is_locking,
-    ) => "select {output.text()} from {rows.source.name}{rows.filter.text()}"
-      + if is_locking { " for update" } else { "" }
+    :select(rows, output, lock) =>
+      "select {output.text()} from {rows.source.name}{rows.filter.text()}{lock.text()}"
     :update(rows, change) => "update {rows.source.name} set n = {change.text()}{rows.filter.text()}"
     :delete(rows) => "delete from {rows.source.name}{rows.filter.text()}"
     :insert(rows) => "insert into {rows[0].0.source.name} values "

@@ -1,6 +1,6 @@
 import random
 import ./model { World }
-import ./random_script { Plan, crowding_plan, random_plan, script_text }
+import ./random_script { Plan, crowding_plan, random_plan, script_text, worker_plan }
 import ./script_parser { parse_script }
 
 // Runs a random script in a random order on both, and returns the transcript.
@@ -42,6 +42,30 @@ test "so does one where many sessions wait for the same rows" {
 
   for kind in ["update t", "delete", "insert", "for update", "(resumed)"] {
     expect lines.any(line => line.contains(kind) and line.contains("gives way"))
+  }
+}
+
+test "so does one where sessions skip locked rows" {
+  set_time_limit(120s)
+  var lines = List<Text>()
+  for seed in 0..3000 {
+    var rng = random.new(seed)
+    plans = List.filled_by(4 + rng.below(5), _ => worker_plan(edit rng, 1 + rng.below(6)))
+    lines.extend(compare_plans(plans, edit rng).filter(line => line.contains("skip locked")))
+  }
+
+  // Each pair is on one line.
+  for (first, second) in [
+    ("limit 2", "skips locked"),
+    ("limit 1", "write conflict"),
+    ("limit 1", "but found 0"),
+    ("(resumed)", "gives way"),
+    ("(resumed)", "skips locked"),
+    ("(resumed)", "but found"),
+    ("limit", "passes over"),
+    ("passes over", "skips locked"),
+  ] {
+    expect lines.any(line => line.contains(first) and line.contains(second))
   }
 }
 

@@ -25,10 +25,10 @@ test "the limit is on orders, and not on transactions" {
 }
 
 // Judges a random schedule of a random script on both, and returns the verdict.
-fn compare_with_model(seed: Int) -> Text {
+fn compare_with_model(seed: Int, skips: Bool = false) -> Text {
   var rng = random.new(seed)
   count = 2 + rng.below(3)
-  plans = List.filled_by(count, _ => committing_plan(edit rng, 1 + rng.below(6 / count)))
+  plans = List.filled_by(count, _ => committing_plan(edit rng, 1 + rng.below(6 / count), skips))
   script = parse_script(script_text(plans))
   var machine = Machine.new(script), world = World.new(plans)
   while rng.chance(0.97) and rng.choice(world.ready()) is some(session) {
@@ -42,7 +42,9 @@ fn compare_with_model(seed: Int) -> Text {
   lines.join(" | ")
 }
 
-test "any verdict is the plain model's" (seed: Int) { _ = compare_with_model(seed) }
+test "any verdict is the plain model's" (seed: Int, skips: Bool) {
+  _ = compare_with_model(seed, skips)
+}
 
 test "the comparison of verdicts reaches the rare cases" {
   set_time_limit(120s)
@@ -64,15 +66,24 @@ test "the comparison of verdicts reaches the rare cases" {
   }
 }
 
+test "verdicts are the plain model's where selects skip locked rows" {
+  set_time_limit(120s)
+  verdicts = List.filled_by(2000, seed => compare_with_model(seed, skips: true))
+  for rare in ["skip locked -> read", "limit 1 -> read", "limit 2 -> error: into needs one row"] {
+    expect verdicts.any(verdict => verdict.contains(rare))
+  }
+}
+
 fn factorial(n: Int) -> i128 {
   if n == 0 { 1 } else { n * factorial(n - 1) }
 }
 
 test "a schedule in which no two transactions overlap is never an anomaly" {
   set_time_limit(120s)
+  skips = each(false, true)
   for seed in 0..2000 {
     var rng = random.new(seed)
-    var plans = List.filled_by(3, _ => committing_plan(edit rng, 1 + rng.below(3)))
+    var plans = List.filled_by(3, _ => committing_plan(edit rng, 1 + rng.below(3), skips))
 
     // Every step now ends with a commit, so no transaction outlasts one.
     for edit plan in plans {
