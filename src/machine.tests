@@ -1,6 +1,6 @@
 import random
 import sim
-import ./random_script { crowding_plan, script_text }
+import ./random_script { crowding_plan, script_text, worker_plan }
 import ./script_parser { parse_script }
 
 fn row_id(key: Int) -> RowId { RowId { table_id: 0, key } }
@@ -312,6 +312,12 @@ test "a limit counts the rows taken before giving way, but not one that's passed
   expect machine.store.held_by(0) == [row_id(1), row_id(4)]
 }
 
+// Only a select that gets a result says which rows it skipped.
+fn may_have_skipped(event: Event, row: RowId) -> Bool {
+  if event.effect is :replied(_, _, skipped) { return skipped.has(row) }
+  event.statement.text.contains("skip locked")
+}
+
 // Reads the events as a user would, and checks that each session leaves the line for a row from its
 // front, and only gives way to the one that's there. Returns how many left somebody behind.
 fn check_lines(events: [Event]) -> Size {
@@ -330,7 +336,8 @@ fn check_lines(events: [Event]) -> Size {
     for row, edit line in lines {
       // These can end a wait while another session has the row, so from anywhere in the line.
       if event.effect is :failed(:deadlock(_) | :write_conflict(_), _)
-          or (event.effect is :failed(:duplicate_key(key), _) and key == row) {
+          or (event.effect is :failed(:duplicate_key(key), _) and key == row)
+          or (awaited != row and may_have_skipped(event, row)) {
         line.retain(other => other != session)
       }
 
@@ -358,6 +365,32 @@ test "nobody gets a row ahead of a session that began to wait for it earlier" {
   }
 
   expect count >= 1000
+}
+
+test "skip locked jumps no line, and has its answer before the schedule's next step" {
+  var resumed = 0
+  for seed in 0..2000 {
+    var rng = random.new(seed)
+    plans = List.filled_by(4 + rng.below(5), _ => worker_plan(edit rng, 1 + rng.below(6)))
+    script = parse_script(script_text(plans))
+    var machine = Machine.new(script), unanswered = Set<SessionId>()
+    while rng.choice(machine.ready_sessions()) is some(session) {
+      before = machine.events.size
+      _ = machine.play(session)
+      for event in machine.events[before..] {
+        if not event.statement.text.contains("skip locked") { continue }
+        expect event.effect is not :waits(_) | :failed(:deadlock(_), _)
+        if unanswered.swap_remove(event.step.session) { resumed += 1 }
+        if event.effect is :gives_way(_, _) { unanswered.add(event.step.session) }
+      }
+
+      expect unanswered.is_empty()
+    }
+
+    _ = check_lines(machine.events)
+  }
+
+  expect resumed >= 100
 }
 
 test "a circle of any size whose members retry at once has one deadlock, and loses no work" {

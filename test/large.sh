@@ -121,3 +121,33 @@ awk 'BEGIN {
 }' > outcomes
 "$PROGRAM" outcomes --anomalies > out
 expect_text 'Serializable: 1,000. Anomalies: 0. Not judged: 0.'
+
+# A long queue: each of 1,000 workers takes a job, and skips those of the workers before it.
+awk 'BEGIN {
+  n = 1000
+  printf "table jobs (id, done) values (0, 0)"
+  for (i = 1; i < n; i++) printf ", (%d, 0)", i
+  for (i = 0; i < n; i++) {
+    printf "\nsession s%d snapshot per statement {", i
+    printf " a%d: select id into @job from jobs where done = 0 for update skip locked limit 1", i
+    printf " b%d: update jobs set done = %d where id = @job; commit }", i, i + 1
+  }
+  printf "\nschedule"
+  for (i = 0; i < n; i++) printf " a%d", i
+  for (i = 0; i < n; i++) printf " b%d", i
+}' > queue
+"$PROGRAM" queue > out
+expect_text 'read (999); skips locked jobs[0], jobs[1], '
+expect_text '(998, 999), (999, 1000)'
+[ "$(grep -c -- '-> committed' out)" -eq 1000 ]
+
+# Many rows, half of which are skipped.
+{
+  head -n 1 rows
+  echo 'session a snapshot per statement { a1: select count(*) from t for update skip locked limit 50000 }'
+  echo 'session b snapshot per transaction { b1: select count(*), sum(id) from t for update skip locked; commit }'
+  echo 'schedule a1 b1'
+} | "$PROGRAM" - --serial > out
+expect_text 'b1 read (50000, 3749975000)'
+expect_text 't[49998], t[49999]'
+expect_text 'skip locked -> read (100000, 4999950000)'
