@@ -24,11 +24,20 @@ pub type Execution {
   targets: List<Row>,
   next: Size = 0,
   taken: List<Row> = [],
+  // Which rows those are, if it locked or wrote them.
+  pub readonly taken_ids: ProofOnly<List<RowId>> = proof_only([]),
   // Targets that had been deleted, or no longer matched, when their turn came.
   pub readonly passed_over: List<RowId> = [],
   // Targets that another session held when their turn came, if the query skips those.
   pub readonly skipped: List<RowId> = [],
 }
+  claim @query.is_plain_select() or @taken_ids.size == @taken.size
+  claim @next == @taken.size + @passed_over.size + @skipped.size
+
+  // It takes no more rows than its limit.
+  claim if @query.verb is :select(select) and select.locking is :skip_locked(some(limit)) {
+    @taken.size <= limit
+  }
 
 pub fn Execution.new(
   query: Frozen<Query>,
@@ -71,6 +80,22 @@ pub spec fn has_jumped_no_line(
   }
 }
 
+pub spec fn Execution.holds_taken(self, store: Store) -> Bool {
+  every id in @taken_ids { store.hold(@view.session, id) is not none }
+}
+
+// The rows that it has taken are the earlier ones and then some more, and no other has been locked.
+pub spec fn Execution.has_locked_only_taken(
+  self,
+  earlier: [RowId],
+  before: Store,
+  after: Store,
+) -> Bool {
+  earlier.is_prefix_of(@taken_ids) and every id: RowId {
+    @taken_ids.has(id) or after.hold(@view.session, id) == before.hold(@view.session, id)
+  }
+}
+
 fn Execution.is_at_limit(self) -> Bool { @query.limit() == @taken.size }
 
 // Takes rows until all are done or it's at its limit, or it has to wait or give way for one.
@@ -92,6 +117,7 @@ pub fn Execution.advance(
       and wait.row.table_id == @query.source.id
       and @targets.get(@next)?.first() == wait.row.key
       and not @query.is_plain_select()
+      and not @query.skips_locked()
   }
 
   // It only gives way for a free row, to a session that's ahead of it in line.
@@ -103,6 +129,31 @@ pub fn Execution.advance(
 
   claim has_jumped_no_line(@view.session, lines, old store, store)
 
+  // Its session holds each row that it takes, and gains no other.
+  claim if (old self).holds_taken(old store) { @holds_taken(store) }
+  claim if succeeds { @has_locked_only_taken(old @taken_ids, old store, store) }
+
+  // What a locking select takes is the newest version of the row that it locks.
+  claim (old @taken).is_prefix_of(@taken)
+  claim if succeeds and @query.verb is :select(_) and not @query.is_plain_select() {
+    every at in (old @taken).size..@taken.size {
+      store.visible(@view.session, @taken_ids[at], store.now) == @taken[at]
+    }
+  }
+
+  // It only skips a row if it's asked to, and another session holds that row.
+  claim every id in @skipped {
+    (old @skipped).has(id)
+      or (@query.skips_locked() and (old store).blocker(@view.session, id) is not none)
+  }
+
+  // Only its limit lets it finish before each target has had a turn.
+  claim if succeeds and result is none and @next < @targets.size {
+    @query.verb is :select(select)
+      and select.locking is :skip_locked(some(limit))
+      and @taken.size == limit
+  }
+
   // A plain select gets just what it saw, and neither waits nor changes anything.
   claim if @query.is_plain_select() and old @next == 0 {
     succeeds
@@ -113,6 +164,11 @@ pub fn Execution.advance(
 
   while not @is_at_limit() and @targets.get(@next) is some(target) {
     invariant has_jumped_no_line(@view.session, lines, old store, store)
+    invariant if @query.verb is :select(_) and not @query.is_plain_select() {
+      every at in (old @taken).size..@taken.size {
+        store.visible(@view.session, @taken_ids[at], store.now) == @taken[at]
+      }
+    }
 
     id = RowId { table_id: @query.source.id, key: target[0] }
     if @query.verb is :select(select) and select.locking is :plain {
@@ -125,6 +181,7 @@ pub fn Execution.advance(
       return :line(first, id)
     } else if @take_row(id, target, edit store, variables) is some(row) {
       @taken.push(row)
+      @taken_ids = proof_only(@taken_ids + [id])
     } else {
       @passed_over.push(id)
     }
@@ -190,6 +247,8 @@ fn Execution.take_row(
   claim every other: RowId {
     other == id or store.hold(@view.session, other) == (old store).hold(@view.session, other)
   }
+
+  claim if succeeds and result is none { identical(store, old store) }
 
   // What's taken is the session's own write, or else the newest committed version.
   claim if succeeds and result is not none and @query.verb is not :insert(_) {

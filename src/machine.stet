@@ -225,6 +225,12 @@ fn Machine.run_statement(edit self, session: SessionId) -> List<SessionId> {
     (old self).leads_back_to(session, circle) and @is_aborted(session)
   }
 
+  // A select that skips locked rows never leaves its session blocked, and never gets a deadlock.
+  claim if @events[@events.size - 1].statement.action is :query(query) and query.skips_locked() {
+    not @waits.by_waiter.has(session)
+      and @events[@events.size - 1].effect is not :waits(_) | :failed(:deadlock(_), _)
+  }
+
   // Nothing is published unless the transcript is to say "committed".
   claim if @events[@events.size - 1].effect is not :committed {
     @store.differs_only_for(session, old @store)
@@ -271,6 +277,7 @@ fn Machine.run_statement(edit self, session: SessionId) -> List<SessionId> {
 fn Machine.perform(edit self, session: SessionId, statement: Statement) -> Effect {
   require not @waits.by_waiter.has(session)
   proved require session < @sessions.size and @sessions[session].may_run(session, statement)
+  proved require @holds_taken(session)
 
   claim @leaves_others(session, old self) and identical(@events, old @events)
   claim every other: SessionId {
@@ -297,6 +304,13 @@ fn Machine.perform(edit self, session: SessionId, statement: Statement) -> Effec
   // Nobody gives way without cause.
   claim if succeeds and result is :gives_way(first, row) {
     @store.holder(row) is none and @lines.is_behind(session, first, row)
+  }
+
+  claim @holds_taken(session)
+
+  // A select that skips locked rows never waits, so it closes no circle.
+  claim if statement.action is :query(query) and query.skips_locked() {
+    not fails Fault.deadlock(_) and (fails or result is not :waits(_))
   }
 
   claim if succeeds { result is not :failed(_, _) }
@@ -383,6 +397,7 @@ fn Machine.savepoint_depth(self, session: SessionId, name: Str) -> Size {
 
 fn Machine.perform_query(edit self, session: SessionId, query: Frozen<Query>) -> Effect {
   proved require session < @sessions.size and @sessions[session].may_run_query(session, query)
+  proved require @holds_taken(session)
 
   // A query finds its rows as its own session, at the snapshot that its session is due.
   claim before Execution.new(_, view, store, _) {
@@ -395,6 +410,24 @@ fn Machine.perform_query(edit self, session: SessionId, query: Frozen<Query>) ->
     seen = (old @store).scan(session, query.source.id, (old self).due_view(session).snapshot)
     result is :replied(:rows(rows), _, _)
       and rows == query.selected(select.output, query.matching(seen, variables), variables)
+  }
+
+  // A reply is made from rows that the session holds, even if they were taken in earlier turns.
+  // Each turn goes on from those, and locks just the rows that it adds.
+  spec earlier = (old @sessions)[session].taken_ids()
+  claim if succeeds and result is :replied(reply, _, _) {
+    any Execution.finish(execution, _) returned finished {
+      finished == reply
+        and identical(execution.query, query)
+        and execution.view.session == session
+        and execution.holds_taken(@store)
+        and execution.has_locked_only_taken(earlier, old @store, @store)
+    }
+  }
+
+  claim if succeeds and result is not :replied(_, _, _) {
+    @sessions[session].paused is some(execution)
+      and execution.has_locked_only_taken(earlier, old @store, @store)
   }
 
   // It's only a deadlock if the query needs a row whose holder's waits lead back to this session.

@@ -62,7 +62,7 @@ spec fn Machine.has_queued_released(
 }
 
 // This holds between statements: each wait is for a row's real holder, and a statement that's
-// paused is the next that its session will run.
+// paused is the next that its session will run, and has kept its rows.
 pub spec fn Machine.is_consistent(self) -> Bool {
   (every waiter, wait in @waits.by_waiter {
     waiter < @sessions.size and @store.hold(wait.holder, wait.row) is not none
@@ -71,6 +71,18 @@ pub spec fn Machine.is_consistent(self) -> Bool {
       progress.paused is none
         or (progress.todo.last() is some(statement) and progress.may_run(session, statement))
     }
+    and every session in 0..@sessions.size { @holds_taken(session) }
+}
+
+// If the session's query is paused, it still holds the rows that it has taken so far.
+spec fn Machine.holds_taken(self, session: SessionId) -> Bool {
+  execution = @sessions.get(session)?.paused else return true
+  execution.holds_taken(@store)
+}
+
+spec fn Progress.taken_ids(self) -> [RowId] {
+  execution = @paused else return []
+  execution.taken_ids
 }
 
 // Any query that's paused is this session's own, and is the one in this statement.
