@@ -76,7 +76,7 @@ Declare each table and step before it's used. Keywords can be in any case, but n
 
 A schedule takes each session's steps in order, and may leave out its last ones. The statements are:
 
-    select *|VALUE, ... [into @VARIABLE, ...] from TABLE [where CONDITION] [for update]
+    select *|VALUE, ... [into @VARIABLE, ...] from TABLE [where CONDITION] [for update [skip locked [limit N]]]
     insert into TABLE values (VALUE, ...), ...
     update TABLE set COLUMN = VALUE, ... [where CONDITION]
     delete from TABLE [where CONDITION]
@@ -89,6 +89,7 @@ A schedule takes each session's steps in order, and may leave out its last ones.
 
 - Values are 64-bit integers, with `+ - * / %` and no null. A select can list `count(*)` and `sum(VALUE)` instead of values. Rows come in the order of their keys, and a key can't be updated.
 - Conditions use `= <> != < <= > >=`, `and`, `or` and `not`. In an `if`, `failed` says whether the transaction has failed.
+- A `limit` is a number that's written out, and at least 1. Only a select with `skip locked` can have one.
 - `into` needs exactly one row. Variables belong to their session, and outlast a rollback. Using one that no earlier select of the session sets is a mistake in the script.
 
 ## The model
@@ -97,8 +98,10 @@ It follows PostgreSQL's read committed and repeatable read, as far as a small mo
 - **Transactions.** There's no `begin` and no autocommit. A transaction runs from a session's first statement to its `commit` or `rollback`, and then another starts. A snapshot per transaction is taken at its first select, insert, update or delete.
 - **Locks.** Writes and `for update` lock their rows one at a time, in key order or as an insert lists them, until the transaction ends or goes back to an earlier savepoint. A plain select never waits.
 - **Steps.** A step runs until it ends, or has to wait or give way. Then the sessions that it released go on with their steps, in the order that they were released, and for one row in the order of its line.
-- **Lines.** A session is in line for a row from when it first waits or gives way for it, until its statement takes that row, passes over it or fails. Being released keeps its place, and a newcomer is last.
+- **Lines.** A session is in line for a row from when it first waits or gives way for it, until its statement takes that row, passes over it, skips it or fails. Being released keeps its place, and a newcomer is last.
 - **Giving way.** A write or a `for update` that comes to a free row gives way if another session is ahead of it in line. The transcript names the first in line, as in `-> gives way to ann on t[2]`. The statement keeps its snapshot and its rows, and goes to the back of the released sessions. It resumes at that row before the schedule's next step, and may then pass over the row or have to wait. A write conflict or a duplicate key is reported at once, without giving way. Giving way isn't a wait, and closes no circle.
+- **Skipping locked rows.** `for update skip locked` goes through its matching rows in key order. It skips one that another session holds, by a write or a lock, and locks any other as `for update` does. So it never waits, though it does give way at a free row, and then skips that row if it's held when it resumes. With a snapshot per transaction, coming to a row that changed after the snapshot is a write conflict, even if it's held. `into`, `count` and `sum` use just the rows taken. The transcript ends a result, but not an error, with the others, as in `-> read (3); skips locked jobs[1], jobs[2]`.
+- **Limits.** With `limit N`, it stops once it has taken N rows, and skipped ones don't count. Later rows aren't locked, skipped or checked for conflicts, though the `where` is still tested on all of them.
 - **A row that changed after the snapshot.** With a snapshot per statement, a write or a lock takes the newest version, or passes over the row if that's deleted or no longer matches. With a snapshot per transaction, it's a write conflict. A commit doesn't change a key that has no committed row either before or after it.
 - **A row is known by its key,** so a statement that waits goes on with one that was deleted and inserted again.
 - **Inserts** wait for a session that has a pending write to the key, until it lets go of the row. Otherwise they fail at once if the key is in use, even if it's locked or their snapshot doesn't show it.
@@ -106,7 +109,7 @@ It follows PostgreSQL's read committed and repeatable read, as far as a small mo
 - **Lost writes.** "Loses its writes to" leaves out a row whose pending write is as it was at the savepoint. It names any other row that was written since, even with its committed values.
 - **Deadlocks.** The session whose wait would close a circle is aborted. It loses all its work and its savepoints, and the others go on. If it retries, it may retake a row that nobody is in line for. Another member that goes on to need that row can then close a new circle.
 - **Endings.** A listed schedule that gives a step to a blocked session stops there, as impossible. An enumerated one ends when no session can take a step. The report says who still holds or waits for a row, and the final rows are the committed ones.
-- **Outcomes.** An outcome is what each session got back, how it was left, and the committed rows. Waits and giving way are in the transcript, but don't split outcomes.
+- **Outcomes.** An outcome is what each session got back, how it was left, and the committed rows. Waits, giving way and skipped rows are in the transcript, but don't split outcomes.
 
 Reused keys are understood to differ from PostgreSQL in two ways, though neither was run on it:
 - With a snapshot per statement, one that waits while its row is deleted and inserted again goes on with the new row. PostgreSQL would pass over it.
@@ -121,7 +124,7 @@ An outcome is an anomaly if it couldn't happen with its transactions run one at 
 ```
 
 - **What counts.** A query is a select, an insert, an update or a delete that wasn't skipped. A transaction counts if it committed and had a query, even if it only read. It's named by its session and the step that committed it.
-- **Orders.** An order runs the counted transactions one at a time from the setup rows, keeping each session's own in sequence. Where two orders first differ, the one whose session is declared earlier comes first. A transaction starts with the variables that it really started with, and repeats its statements, savepoints included.
+- **Orders.** An order runs the counted transactions one at a time from the setup rows, keeping each session's own in sequence. Where two orders first differ, the one whose session is declared earlier comes first. A transaction starts with the variables that it really started with, and repeats its statements, savepoints included. A `skip locked` keeps its limit and has nothing to skip, so skipping can make an anomaly.
 - **Agreeing.** An order agrees if each query gets the result or the error that the outcome shows, even one that a `rollback to` later undid, and the final rows are the outcome's. A query that had a write conflict just fails again, and counts as agreeing. Only results matter, so an order can agree by coincidence.
 
 | Verdict | |
@@ -161,6 +164,14 @@ Only tested: which savepoints a `savepoint` or a `release` statement leaves set.
 
 Only tested: that the session that's named is the first in line, the order in which sessions run once they're released or have given way, and the order of a step's statements.
 
+**Skipping locked rows**
+- A select with `skip locked` never leaves its session blocked, and never gets a deadlock.
+- Its reply is made from the rows that it took, each at its newest version as it was locked. Its session, and so no other, then holds them all, including those that it took before giving way.
+- With `limit N` it takes at most N rows. With or without one, a select that doesn't fail locks no row that it doesn't take. One that fails is undone like any other error.
+- It only skips a row that another session holds, and only finishes before its last matching row if it has taken N.
+
+Only tested: that the clause and its N are parsed as written, that each row that it comes to is the right one, that it goes no further once it has N, which rows it passes over, that a write conflict comes before skipping, and that the transcript lists the skipped rows.
+
 **Deadlocks**
 - Sessions never wait in a circle. A deadlock is only reported when a query needs a row whose holder's waits lead back to it.
 - That statement's session is left with no write, lock or savepoint, and a failed transaction reads and writes nothing. Every other session keeps its work and its place, and the member that waited for the victim is released. It may then fail, or close a new circle, by a statement of its own.
@@ -178,4 +189,4 @@ Only tested: that enumeration finds each schedule once, and says when it stopped
 
 Those compare the search with replaying each order alone, by the same code. Only tested: which transactions count or are left open, what's recorded of them, that a replay takes them in sequence from the setup rows and gives the right results, rows and count of queries, that the named order is the first of its kind, the counting of orders for the limit, and that a schedule without overlapping transactions is never an anomaly.
 
-**Parsing, grouping and all of the report's wording are only tested.** Random scripts are run on a second, plain model. They have two tables, variables, totals, branches, savepoints and inserts of several rows. 10,000 of them are compared by their transcripts, with who still holds or waits after every step, and so are 2,000 in which many sessions wait for the same rows. In those, a test that doesn't use the plain model checks that nobody loses a place in line. Another 2,000 are compared by the command's whole output, byte for byte, and its exit code, and 1,000 of those again with each of `--serial` and `--anomalies`. The plain model judges by running every order in full, and 5,000 more scripts, whose transactions mostly commit, are compared by their verdicts. The textbook anomalies are compared with their known results. The plain model follows this page too, and nothing has been compared with a running database.
+**Parsing, grouping and all of the report's wording are only tested.** Random scripts are run on a second, plain model. They have two tables, variables, totals, branches, savepoints and inserts of several rows. 10,000 of them are compared by their transcripts, with who still holds or waits after every step, and so are 2,000 in which many sessions wait for the same rows. In those, a test that doesn't use the plain model checks that nobody loses a place in line. Another 2,000 are compared by the command's whole output, byte for byte, and its exit code, and 1,000 of those again with each of `--serial` and `--anomalies`. The plain model judges by running every order in full, and 5,000 more scripts, whose transactions mostly commit, are compared by their verdicts. Selects that skip locked rows have random scripts of their own: 3,000 are compared by their transcripts, 2,000 by their verdicts, and 500 by the whole output, with and without `--serial`. Without the plain model, 2,000 are checked to see that such a select jumps no line, and has its answer before the schedule's next step. The textbook anomalies are compared with their known results. The plain model follows this page too, and nothing has been compared with a running database.
