@@ -138,7 +138,9 @@ If sessions end inside a transaction that has begun a query, even a failed or wa
 Each outcome is searched separately, so judging is slowest when there are thousands that only their final rows tell apart. The 5,040 outcomes of seven such transactions take about half a minute.
 
 ## What's proved, and what's tested
-These are proved for every parsed script, of runs that end without a panic. `stet prove --list-claims` prints the claims. Those about queries and rollbacks cover one statement as it's performed. That its result then reaches the report is only tested.
+These are proved for every parsed script, of runs that end without a panic. `stet prove --list-claims` prints the claims. Two gaps are shared by the rules about queries and rollbacks:
+- They cover one statement as it's performed. That its result then reaches the report is only tested.
+- They don't say that a query succeeds when it should. That it gets no error without cause is only tested, apart from what's said below of deadlocks and duplicate keys.
 
 **What a session sees**
 - A scan gives a table's rows once each, in key order: the session's own writes, and otherwise what had been committed at the snapshot. The final rows are just the committed ones.
@@ -147,7 +149,7 @@ These are proved for every parsed script, of runs that end without a panic. `ste
 - A row is only written or locked if nobody else holds it and, with a snapshot per transaction, that snapshot shows it as it's now committed. Two sessions never hold the same row.
 - The check that's made of an insert's key has it wait for another session's pending write. If there's none, it reports a duplicate just if the key is in use, whoever has locked it.
 
-Only tested: filters, arithmetic and totals, the values that an update or an insert writes, that each matching row gets one turn, under the right key, which rows are passed over, that a locked key is always in use, that a duplicate key or a write conflict comes before giving way, and that no write conflict is reported wrongly.
+Only tested: filters, arithmetic and totals, the values that an update or an insert writes, that each matching row gets one turn, under the right key, that only a row that's deleted or no longer matches is passed over, that a locked key is always in use, and that a duplicate key or a write conflict comes before giving way.
 
 **Rollbacks**
 - A commit or a rollback leaves the session with no write, lock or savepoint. `rollback to` restores the writes and locks of the newest savepoint with that name. An error other than a deadlock restores those of the latest savepoint, or none. Either kind of rollback recovers a failed transaction. No rollback or error touches committed rows or another session's work.
@@ -168,12 +170,12 @@ Only tested: that the session that's named is the first in line, the order in wh
 - A select with `skip locked` never leaves its session blocked, and never gets a deadlock.
 - Its reply is made from the rows that it took, each at its newest version as it was locked. Its session, and so no other, then holds them all, including those that it took before giving way.
 - With `limit N` it takes at most N rows. With or without one, a select that doesn't fail locks no row that it doesn't take. One that fails is undone like any other error.
-- It only skips a row that another session holds, and only finishes before its last matching row if it has taken N.
+- It only skips a row as locked if another session holds it. Unless it fails, it only finishes before its last matching row if it has taken N.
 
-Only tested: that the clause and its N are parsed as written, that each row that it comes to is the right one, that it goes no further once it has N, which rows it passes over, that a write conflict comes before skipping, and that the transcript lists the skipped rows.
+That it does take the free rows that match, in key order, is only tested: a select that took no rows could meet those rules. Also only tested: that a select with the clause is recognized as one, that its N is read as written, that it goes no further once it has N, that a write conflict comes before skipping, and that the transcript lists the skipped rows.
 
 **Deadlocks**
-- Sessions never wait in a circle. A deadlock is only reported when a query needs a row whose holder's waits lead back to it.
+- Sessions never wait in a circle. A deadlock is only reported when a query needs a row whose holder is waiting for the query's session, directly or through others.
 - That statement's session is left with no write, lock or savepoint, and a failed transaction reads and writes nothing. Every other session keeps its work and its place, and the member that waited for the victim is released. It may then fail, or close a new circle, by a statement of its own.
 
 **Schedules**
@@ -183,10 +185,15 @@ Only tested: that the clause and its N are parsed as written, that each row that
 Only tested: that enumeration finds each schedule once, and says when it stopped at the limit.
 
 **Verdicts**
-- An outcome is only called serializable if the named order agrees when it's replayed, and only an anomaly if no order does. The closest order gives the difference that's reported, and no order has more queries that agree. An order has each counted transaction once.
+- An outcome is only called serializable if the named order agrees when it's replayed, and only an anomaly if no order does. The closest order gives the difference that's reported, and no order has more queries that agree. An order gives each session a turn for each of its counted transactions.
 - A replayed transaction agrees just if each of its queries gets the recorded result, and a whole order only if it also leaves each table's recorded rows.
 - With or without judging, each schedule is a new run of just its steps, as above.
 
-Those compare the search with replaying each order alone, by the same code. Only tested: which transactions count or are left open, what's recorded of them, that a replay takes them in sequence from the setup rows and gives the right results, rows and count of queries, that the named order is the first of its kind, the counting of orders for the limit, and that a schedule without overlapping transactions is never an anomaly.
+So it's proved that the search misses no order, but not that an order is replayed correctly, since the claims use the same code for that. Only tested:
+- Which transactions count or are left open, and what's recorded of them.
+- That an outcome's first schedule, which is the one that's judged, stands for its others.
+- That a replay takes the transactions in sequence from the setup rows, and gives the right results, rows and count of queries.
+- That the named order is the first of its kind, and the counting of orders for the limit.
+- That a schedule without overlapping transactions is never an anomaly.
 
 **Parsing, grouping and all of the report's wording are only tested.** Random scripts are run on a second, plain model. They have two tables, variables, totals, branches, savepoints and inserts of several rows. 10,000 of them are compared by their transcripts, with who still holds or waits after every step, and so are 2,000 in which many sessions wait for the same rows. In those, a test that doesn't use the plain model checks that nobody loses a place in line. Another 2,000 are compared by the command's whole output, byte for byte, and its exit code, and 1,000 of those again with each of `--serial` and `--anomalies`. The plain model judges by running every order in full, and 5,000 more scripts, whose transactions mostly commit, are compared by their verdicts. Selects that skip locked rows have random scripts of their own: 3,000 are compared by their transcripts, 2,000 by their verdicts, and 500 by the whole output, with and without `--serial`. Without the plain model, 2,000 are checked to see that such a select jumps no line, and has its answer before the schedule's next step. The textbook anomalies are compared with their known results. The plain model follows this page too, and nothing has been compared with a running database.
