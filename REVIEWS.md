@@ -47,3 +47,59 @@ README.md or NOTES.md describes each of these. I ran them all, and each could hu
 4. **A deadlock's victim that retries within its step can get the survivor aborted too,** by retaking a row that the survivor needs next. There are two circles, so SPEC.md's "exactly one" holds for each.
 5. **Reused keys give results that PostgreSQL is understood not to,** with no warning in the report. A waiting update changes a row that was deleted and inserted again, and inserting a key that was deleted after the snapshot is a write conflict.
 6. **In a file whose lines end in CR alone, the first comment silently hides the rest.** A script with a comment between its two sessions ran as one session, said "which is all of them", and exited with 0.
+
+## 2027-01-08, second review: several tables, odd keys and other sizes
+I found no wrong answer and no panic, and two more bugs of speed. Times are for `stet build`'s program, and a release is as slow in both.
+
+### Tried
+- About 32,000 random scripts of two or three sessions and three tables, with negative and extreme keys, updates of several columns, and mixed operators without parentheses. For 12 schedules of each, I replayed the transcript's transactions on SQLite, order by order. All 390,000 verdicts matched, including 37,000 anomalies, and schedules that weren't their outcome's first. That checks queries, savepoints and judging, but not waits or snapshots.
+- The same scripts with comments and odd spacing between words, without `;`, with `limit`, `skip`, `count` and the like as names, and with `--anomalies`. About 24,000 were also enumerated with their sessions and tables declared in reverse, and with `--limit` at and just below their number of schedules.
+- About 30 odd statements, mostly SQL that the language lacks, and the deepest branches around deep parentheses.
+- 5,000 tables, 1,600 columns, 10,000 `or`s, 2,000 waiters, 200,000 listed schedules and 3 million enumerated ones. Each took about half a minute or less.
+- Not PostgreSQL, which wouldn't start here.
+
+### Bug 1: a table that no statement uses can make judging take minutes
+Seven sessions update the one row of `t`. Nothing reads or writes `other`.
+
+```sh
+awk -v rows=10000 -v first=1 'BEGIN {
+  other = "table other (id, n) values (1, 0)"
+  for (i = 2; i <= rows; i++) other = other ", (" i ", 0)"
+  if (first) print other
+  print "table t (id, n) values (1, 0)"
+  if (!first) print other
+  for (s = 1; s <= 7; s++)
+    printf "session s%d snapshot per statement { a%d: update t set n = n * 10 + %d; commit }\n", s, s, s
+}' | tmp/main - --serial | tail -n 2
+```
+
+- **Right:** `Serializable: 1,000.`, in seconds. With `first=0`, which only swaps the two `table` lines, that takes 11 s. Unjudged it takes 2.6 s.
+- **Seen:** the right count, after 380 s. With `rows=1000` it's 18 s against 1.8 s. Unlike in the first review's bug, no query touches a large table.
+
+### Bug 2: deleted rows go on slowing every query of their table
+One session puts jobs through a queue that never has more than one row. This takes a long, generated script.
+
+```sh
+awk -v jobs=100000 'BEGIN {
+  print "table jobs (id) session a snapshot per statement { a1:"
+  for (i = 1; i <= jobs; i++) printf "insert into jobs values (%d); commit; delete from jobs; commit\n", i
+  print "}"
+}' | tmp/main - | tail -n 1
+```
+
+- **Right:** one outcome, in seconds. NOTES.md only says that a query's time grows with its table. If every job has the key 1, it takes 0.9 s.
+- **Seen:** one outcome, after 105 s. 50,000 jobs take 21 s, and 10,000 take 0.7 s.
+
+### For the owner to decide
+README.md describes each of these. I ran them all, and each could hurt a user.
+
+1. **`--anomalies` can hide a forgotten `commit` altogether.** The ticket that added it says "A forgotten `commit` mustn't pass unnoticed", but it also leaves out serializable outcomes, and their `left open` lines go with them.
+   ```
+   table t (id, n) values (1, 10)
+   session a snapshot per statement { a1: select n into @n from t  a2: update t set n = @n + 1; commit }
+   session b snapshot per statement { b1: select n into @n from t  b2: update t set n = @n + 1 }
+   ```
+   The whole report is `Serializable: 3. Anomalies: 0. Not judged: 0.` and `Enumerated 6 schedules, which is all of them: 3 outcomes.` Yet b is left open in all six, and a is left waiting in three. With b's `commit`, the lost update is reported.
+2. **The default limit can be spent before the first two sessions ever overlap.** Declare two sessions that can lose an update, and then two that only read, with three steps each. `--anomalies` says `Anomalies: 0`, though its last line does say that it stopped at the limit. With a limit that covers all 258,720 schedules, it finds the anomaly.
+3. **A reader that ends with `rollback` is never judged, and nothing says so in the report.** One that reads an account before a transfer, and the other after it, sees 35 where the total is always 30. `--anomalies` says `Anomalies: 0`.
+4. **A row that's passed over isn't locked.** If `select ... where n = 10 for update` waits, and then finds that n is 11, another session can update that row at once. I understand PostgreSQL to keep that lock, but couldn't run it. README.md lists only reused keys as differing.
