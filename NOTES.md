@@ -1,7 +1,7 @@
 # Notes
 
 ## Open questions
-- What should `skip locked` do at a free row that another session is ahead of it in line for? It was asked to take any row that nobody else holds "there and then", but rule 8 forbids that here. For now it gives way, as `for update` does, and resumes before the schedule's next step. It then skips the row if that's held, and otherwise goes on as usual. Skipping at once would keep rule 8 too, but would report as locked a row that nobody holds.
+None.
 
 ## Rules that must always hold
 1. A session sees its own writes, and never another's uncommitted ones.
@@ -33,5 +33,6 @@
 - A transaction whose queries were all skipped hasn't begun one, so it isn't named as left open.
 - `which gives:` never marks its statement as `(resumed)`, since nothing waits in an order.
 - `--anomalies` keeps the outcomes that weren't judged, and `--transcripts` still chooses among the schedules that it keeps.
+- A `skip locked` gives way at a free row if another session is ahead of it in line, and resumes before the schedule's next step. With a snapshot per transaction, it may then get a write conflict.
 - A `skip locked` that has given way doesn't go back for a row that it skipped. A row that it then passes over doesn't count toward its `limit`, and is listed before the skipped ones.
 - A `limit` has to fit in 64 bits, like any other number in a script.

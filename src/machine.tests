@@ -300,6 +300,18 @@ test "skip locked gives way at a free row with a line, and then skips, takes or 
   expect machine.waits.by_waiter.is_empty()
 }
 
+test "skip locked can get a write conflict after it has given way" {
+  script = script_of("transaction", [
+    "select n from t where id = 1 for update | commit; select n from t for update skip locked",
+    "update t set n = 11 where id = 1; commit",
+  ])
+  var machine = Machine.new(script)
+  for session in [0, 1] { _ = machine.play(session) }
+  conflict = Effect.failed(:write_conflict(row_id(1)), [])
+  expect machine.play(0)[1..]
+    == [(0, gives_way(1, 1)), (1, updated), (1, :committed), (0, conflict)]
+}
+
 test "a limit counts the rows taken before giving way, but not one that's passed over" {
   script = script_of("statement", [
     "insert into t values (4, 40), (5, 50); commit; select n from t where id = 2 for update "
