@@ -864,6 +864,65 @@ test "--anomalies keeps an outcome that isn't judged, with who it left open" wit
   })
 }
 
+test "--anomalies doesn't hide a forgotten commit" with scenarios {
+  script = """
+    table t (id, n) values (1, 10)
+    session a snapshot per statement \{
+      a1: select n into @n from t
+      a2: update t set n = @n + 1; commit
+    }
+    session b snapshot per statement \{
+      b1: select n into @n from t
+      b2: update t set n = @n + 1
+    }
+    """
+  expected = """
+    Left open, and not counted, in 3 outcomes not shown: a, b.
+    Serializable: 3. Anomalies: 0. Not judged: 0.
+    Enumerated 6 schedules, which is all of them: 3 outcomes.
+
+    """
+  expect_report(script, expected, "--anomalies")
+}
+
+test "--anomalies sums up who's left open in just the outcomes that it leaves out" with scenarios {
+  script = """
+    table t (id, n) values (1, 10)
+    session zoe snapshot per statement \{
+      z1: select n into @n from t
+      z2: update t set n = @n + 1; commit
+    }
+    session bob snapshot per statement \{
+      b1: select n into @n from t
+      b2: update t set n = @n + 1; commit
+    }
+    session cy snapshot per statement \{
+      c1: select * from t
+    }
+    schedule z1 z2 b1 b2
+    schedule z1 b1 z2 b2 c1
+    schedule b1 z1
+    schedule z1 b1
+    """
+  expected = """
+    Outcome 2, from 1 schedule
+      zoe: z1 read (10); z2 updated 1 row; z2 committed
+      bob: b1 read (10); b2 updated 1 row; b2 committed
+      cy: c1 read (1, 11)
+      final t: (1, 11)
+      anomaly, closest to: zoe (z2), bob (b2)
+      which gives: b1 select n into @n from t -> read (11)
+      left open, and not counted: cy
+      Schedule 2: z1 b1 z2 b2 c1
+
+    Left open, and not counted, in 1 outcome not shown: zoe, bob.
+    Serializable: 2. Anomalies: 1. Not judged: 0.
+    Listed 4 schedules: 3 outcomes.
+
+    """
+  expect_report(script, expected, "--anomalies --transcripts off")
+}
+
 test "skip locked skips what others have written or locked, and takes its own rows" with scenarios {
   script = """
     table t (id, n) values (1, 0), (2, 0), (3, 0), (4, 0), (5, 0), (6, 9)
