@@ -3,6 +3,7 @@ import random
 import server/scenarios { CommandResult, run_command, start_command }
 import ./model { World }
 import ./model_report { Order, all_orders, expected_report, step_names }
+import ./model_verdict { left_open }
 import ./random_script { random_plan, script_text }
 
 const crossed = """
@@ -1316,5 +1317,31 @@ test "so do reports in which selects skip locked rows" with scenarios {
     }
 
     expect reports.count("skips locked") >= 100
+  })
+}
+
+test "a judged report names just the sessions that any of its schedules leaves open"
+    with scenarios {
+  set_time_limit(120s)
+  judging = each("--serial", "--anomalies")
+  with_script("", () => {
+    for seed in 0..300 {
+      var rng = random.new(seed), open = Set<Text>(), named = Set<Text>()
+      plans = List.filled_by(2 + rng.below(2), _ => random_plan(edit rng, 1 + rng.below(2)))
+      for order in all_orders(World.new(plans)) {
+        var world = World.new(plans)
+        for id in order { world.step(id) }
+        open.extend(left_open(plans, world))
+      }
+
+      options = "{judging} --transcripts {random_transcripts(edit rng)}"
+      for line in run_command("- {options}", input: script_text(plans)).stdout.lines() {
+        if line.lower_ascii().contains("left open") and line.cut_text(": ").1 is some(names) {
+          for name in names.trim_suffix(".").split_text(", ") { named.add(name) }
+        }
+      }
+
+      expect named == open
+    }
   })
 }

@@ -1,6 +1,6 @@
 // The whole report that the plain model expects.
 import ./model { World }
-import ./model_verdict { expected_verdict }
+import ./model_verdict { expected_verdict, left_open }
 import ./random_script { Plan }
 
 // Whose turn each is.
@@ -23,7 +23,7 @@ pub fn step_names(order: [Size]) -> List<Text> {
   List.filled_by(order.size, at => "s{order[at]}_{order[..at].count(id => id == order[at])}")
 }
 
-type Group { outcome: List<Text>, verdict: List<Text>, titles: List<Text> }
+type Group { outcome: List<Text>, verdict: List<Text>, open: List<Text>, titles: List<Text> }
 
 fn Group.is_called(self, words: Str) -> Bool { @verdict.any(line => line.starts_with(words)) }
 
@@ -48,7 +48,7 @@ pub fn expected_report(plans: [Plan], orders: [Order], transcripts: Str, judging
       groups[index].titles.push(title)
     } else {
       verdict: List<Text> = if judging.is_empty() { [] } else { expected_verdict(plans, world) }
-      groups.push(Group { outcome, verdict, titles: [title] })
+      groups.push(Group { outcome, verdict, open: left_open(plans, world), titles: [title] })
     }
 
     group = groups[known else (groups.size - 1)]
@@ -62,6 +62,15 @@ pub fn expected_report(plans: [Plan], orders: [Order], transcripts: Str, judging
     if judging == "--anomalies" and group.is_called("serializable") { continue }
     heading = "Outcome {at + 1}, from {group.titles.size.with_noun("schedule", "schedules")}"
     body += paragraph(heading, group.outcome + group.verdict + group.titles)
+  }
+
+  hidden = groups.filter(group => group.is_called("serializable") and not group.open.is_empty())
+  if judging == "--anomalies" and not hidden.is_empty() {
+    names = List
+      .filled_by(plans.size, id => "s{id}")
+      .filter(name => hidden.any(group => group.open.has(name)))
+    body += "Left open, and not counted, in {hidden.size.with_noun("outcome", "outcomes")} "
+      + "not shown: {names.join(", ")}.\n"
   }
 
   if not judging.is_empty() {

@@ -42,8 +42,20 @@ fn try_order(plans: [Plan], order: [Transaction], ending: [Text]) -> (Int, Text?
   (agreed, world.ending().first_where(line => line.starts_with("final") and not ending.has(line)))
 }
 
+// Names the sessions that have begun a query since their last commit or rollback.
+pub fn left_open(plans: [Plan], world: World) -> List<Text> {
+  var open = List<Text>()
+  for id in 0..plans.size {
+    own = world.turns.filter(turn => turn.client == id)
+    last = own.last_where(turn => is_query(turn) or turn.op is :commit | :rollback) else continue
+    if is_query(last) { open.push("s{id}") }
+  }
+
+  open
+}
+
 pub fn expected_verdict(plans: [Plan], world: World) -> List<Text> {
-  var counted = List.filled(plans.size, List<Transaction>()), open = List<Text>()
+  var counted = List.filled(plans.size, List<Transaction>())
   for id in 0..plans.size {
     var current = Transaction()
     for turn in world.turns.filter(it => it.client == id) {
@@ -52,8 +64,6 @@ pub fn expected_verdict(plans: [Plan], world: World) -> List<Text> {
       if turn.answer.text == "committed" and current.any(is_query) { counted[id].push(current) }
       if turn.op is :commit | :rollback { current.clear() }
     }
-
-    if current.any(is_query) { open.push("s{id}") }
   }
 
   orders = serial_orders(counted)
@@ -69,6 +79,7 @@ pub fn expected_verdict(plans: [Plan], world: World) -> List<Text> {
     ["serializable: {if names.is_empty() { "no transactions" } else { names }}"]
   }
 
+  open = left_open(plans, world)
   if not open.is_empty() { lines.push("left open, and not counted: {open.join(", ")}") }
   lines
 }
