@@ -18,6 +18,7 @@ None.
 12. A select with `skip locked` never leaves its session blocked, and never gets a deadlock.
 13. It never returns a row that another session holds, and when it returns, its session holds every row that it took.
 14. With `limit N`, it takes at most N rows, and locks no others.
+15. A judged report names every session that's left open in any outcome.
 
 ## Other rules
 - Sessions that one statement releases run in the order that they joined their lines, by waiting or giving way, even if the rows differ.

@@ -135,6 +135,10 @@ An outcome is an anomaly if it couldn't happen with its transactions run one at 
 
 If sessions end inside a transaction that has begun a query, even a failed or waiting one, the verdict is followed by `left open, and not counted: ann, cy`. The line before the report's last counts the verdicts. An impossible schedule gets none.
 
+If any outcomes that `--anomalies` leaves out have a `left open` line, one line sums them up, just before the count of verdicts. It counts just those outcomes, and names each of their open sessions once, in declared order:
+
+    Left open, and not counted, in 3 outcomes not shown: ann, cy.
+
 Each outcome is searched separately, so judging is slowest when there are thousands that only their final rows tell apart. The 5,040 outcomes of seven such transactions take about half a minute.
 
 ## What's proved, and what's tested

@@ -4,6 +4,7 @@ import ./machine { Machine }
 import ./outcome { Outcome, outcome_of }
 import ./schedules { Limit, Refusal, enumerate, has_run_from_setup, run_listed }
 import ./script { Schedule, Script }
+import ./store { SessionId }
 import ./transcript
 import ./verdict { Verdict, judge }
 import ./wording
@@ -17,13 +18,22 @@ pub type Transcripts = all | first | off
 pub type Judging = off | serial | anomalies
 
 // An outcome's schedules, and its verdict if it gets one.
-type Group { titles: List<Text> = [], verdict: Verdict? = none, verdict_lines: List<Text> = [] }
+type Group {
+  titles: List<Text> = [],
+  verdict: Verdict? = none,
+  verdict_lines: List<Text> = [],
+  left_open: List<SessionId> = [],
+}
 
 fn Group.new(machine: Machine, judging: Judging) -> Group {
   if judging is :off { return Group {} }
   history = history_of(machine)
   verdict = judge(machine.script, history)
-  Group { verdict_lines: verdict.lines(machine.script, history), verdict }
+  Group {
+    verdict_lines: verdict.lines(machine.script, history),
+    verdict,
+    left_open: history.left_open,
+  }
 }
 
 fn Group.is_left_out(self, judging: Judging) -> Bool {
@@ -74,7 +84,10 @@ pub fn write_report<E>(
     write(section(heading, outcome + group.verdict_lines + group.titles))
   }
 
-  if judging is not :off { write(report.verdict_counts()) }
+  if judging is not :off {
+    write(report.left_open_warning(script) + report.verdict_counts())
+  }
+
   write(report.summary(plan, is_complete))
   report
 }
@@ -110,6 +123,22 @@ fn Report.add_impossible(
 
 fn Report.title(self, script: Script, schedule: Schedule) -> Text {
   "Schedule {@count}: {wording.steps(script, schedule)}"
+}
+
+// Stands in for the `left open` lines of the outcomes that are left out, if they have any.
+fn Report.left_open_warning(self, script: Script) -> Text {
+  var count = 0, sessions = Set<SessionId>()
+  for _, group in @groups {
+    if group.is_left_out(@judging) and not group.left_open.is_empty() {
+      count += 1
+      sessions.extend(group.left_open)
+    }
+  }
+
+  if count == 0 { return "" }
+  outcomes = count.with_noun("outcome", "outcomes")
+  names = sessions.keys().sorted().map(session => script.sessions[session].name)
+  "Left open, and not counted, in {outcomes} not shown: {names.join(", ")}.\n"
 }
 
 fn Report.verdict_counts(self) -> Text {

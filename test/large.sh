@@ -121,6 +121,8 @@ awk 'BEGIN {
 }' > outcomes
 "$PROGRAM" outcomes --anomalies > out
 expect_text 'Serializable: 1,000. Anomalies: 0. Not judged: 0.'
+sed 's/+ 7; commit/&; select * from t/' outcomes | "$PROGRAM" - --anomalies > out
+expect_text 'Left open, and not counted, in 1,000 outcomes not shown: s7.'
 
 # A long queue: each of 1,000 workers takes a job, and skips those of the workers before it.
 awk 'BEGIN {
