@@ -195,9 +195,9 @@ fn Machine.run_statement(edit self, session: SessionId) -> List<SessionId> {
 
   claim has_jumped_no_line(session, old @lines, old @store, @store)
 
-  // A wait ends just when its holder lets go of the row, and those sessions are the ones returned.
+  // A wait ends just when its cause does, and those sessions are the ones returned.
   claim every waiter, wait in old @waits.by_waiter {
-    is_freed = @store.hold(wait.holder, wait.row) is none
+    is_freed = not @has_cause_to_wait(waiter, wait)
     result.has(waiter) == is_freed
       and @waits.by_waiter.get(waiter) == if is_freed { none } else { wait }
   }

@@ -61,11 +61,18 @@ spec fn Machine.has_queued_released(
     }
 }
 
-// This holds between statements: each wait is for a row's real holder, and a statement that's
-// paused is the next that its session will run, and has kept its rows.
+// An insert is only blocked by a pending write to its key, and any other statement by any hold.
+spec fn Machine.has_cause_to_wait(self, waiter: SessionId, wait: Wait) -> Bool {
+  hold = @store.hold(wait.holder, wait.row) else return false
+  execution = @sessions.get(waiter)?.paused else return false
+  hold is :written(_) or execution.query.verb is not :insert(_)
+}
+
+// This holds between statements: each wait still has its cause, and a statement that's paused is
+// the next that its session will run, and has kept its rows.
 pub spec fn Machine.is_consistent(self) -> Bool {
   (every waiter, wait in @waits.by_waiter {
-    waiter < @sessions.size and @store.hold(wait.holder, wait.row) is not none
+    waiter < @sessions.size and @has_cause_to_wait(waiter, wait)
   })
     and every session, progress in @sessions {
       progress.paused is none

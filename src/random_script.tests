@@ -73,6 +73,13 @@ pub fn worker_plan(edit rng: random.Rng, step_count: Size) -> Plan {
   Plan { has_one_snapshot: rng.chance(0.2), steps }
 }
 
+// A session that inserts keys, and undoes its writes to rows that it keeps locked.
+pub fn undoing_plan(edit rng: random.Rng, step_count: Size) -> Plan {
+  var author = Author { rng: random.new(rng.below(1 << 62)) }
+  steps = List.filled_by(step_count, _ => author.undoing_block() + author.undoing_block())
+  Plan { has_one_snapshot: rng.chance(0.2), steps }
+}
+
 // A session whose transactions take two steps each, and mostly commit, even after an error.
 pub fn committing_plan(edit rng: random.Rng, transaction_count: Size, skips: Bool = false) -> Plan {
   var author = Author { rng: random.new(rng.below(1 << 62)), skips }, steps = List<List<Op>>()
@@ -124,6 +131,21 @@ fn Author.crowding_op(edit self) -> Op {
 
 fn Author.worker_op(edit self) -> Op {
   if @rng.chance(0.25) { @skipping_select() } else { @crowding_op() }
+}
+
+fn Author.undoing_block(edit self) -> List<Op> {
+  key = keys[@rng.below(2)]
+  row = Rows { source: :t, filter: :key(key) }
+  write: Op = if @rng.chance(0.5) { :delete(row) } else { :update(row, @change()) }
+  match @rng.below(9) {
+    0 | 1 => [:select(row, :whole_rows, :for_update), :savepoint(0), write]
+    2 => [:savepoint(0), write]
+    3 => [:back_to(0)]
+    4 => [:back_to(0), write]
+    5 | 6 => [:insert([(Slot { source: :t, key }, @value())]), :if_failed(:rollback)]
+    7 => [:commit]
+    else => [@op()]
+  }
 }
 
 // Most match several rows, or a limit would seldom matter.

@@ -1,6 +1,6 @@
 import random
 import ./model { World }
-import ./random_script { Plan, crowding_plan, random_plan, script_text, worker_plan }
+import ./random_script { Plan, crowding_plan, random_plan, script_text, undoing_plan, worker_plan }
 import ./script_parser { parse_script }
 
 // Runs a random script in a random order on both, and returns the transcript.
@@ -21,6 +21,14 @@ fn compare_plans(plans: [Plan], edit rng: random.Rng) -> List<Text> {
 
     // Nobody is left waiting for a row that's free, or for the wrong session.
     for _, wait in machine.waits.by_waiter { expect machine.store.holder(wait.row) == wait.holder }
+
+    // An insert is only blocked by a pending write to its key.
+    for waiter, wait in machine.waits.by_waiter {
+      if machine.events.last_where(event => event.step.session == waiter) is some(blocked)
+          and blocked.statement.text.starts_with("insert") {
+        expect machine.store.is_written_by(wait.holder, wait.row)
+      }
+    }
   }
 
   lines = event_lines(machine)
@@ -66,6 +74,20 @@ test "so does one where sessions skip locked rows" {
     ("passes over", "skips locked"),
   ] {
     expect lines.any(line => line.contains(first) and line.contains(second))
+  }
+}
+
+test "so does one where inserts wait for writes that are undone" {
+  set_time_limit(120s)
+  var lines = List<Text>()
+  for seed in 0..2000 {
+    var rng = random.new(seed)
+    plans = List.filled_by(2 + rng.below(4), _ => undoing_plan(edit rng, 1 + rng.below(5)))
+    lines.extend(compare_plans(plans, edit rng).filter(line => line.contains("(resumed) insert")))
+  }
+
+  for result in ["inserted", "duplicate key", "waits for", "gives way", "deadlock"] {
+    expect lines.any(line => line.contains(result))
   }
 }
 
