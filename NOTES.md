@@ -19,6 +19,7 @@ None.
 13. It never returns a row that another session holds, and when it returns, its session holds every row that it took.
 14. With `limit N`, it takes at most N rows, and locks no others.
 15. A judged report names every session that's left open in any outcome.
+16. An insert is only blocked by a session that has a pending write to its key.
 
 ## Other rules
 - Sessions that one statement releases run in the order that they joined their lines, by waiting or giving way, even if the rows differ.

@@ -104,7 +104,7 @@ It follows PostgreSQL's read committed and repeatable read, as far as a small mo
 - **Limits.** With `limit N`, it stops once it has taken N rows, and skipped ones don't count. Later rows aren't locked, skipped or checked for conflicts, though the `where` is still tested on all of them.
 - **A row that changed after the snapshot.** With a snapshot per statement, a write or a lock takes the newest version, or passes over the row if that's deleted or no longer matches. With a snapshot per transaction, it's a write conflict. A commit doesn't change a key that has no committed row either before or after it.
 - **A row is known by its key,** so a statement that waits goes on with one that was deleted and inserted again.
-- **Inserts** wait for a session that has a pending write to the key, until it lets go of the row. Otherwise they fail at once if the key is in use, even if it's locked or their snapshot doesn't show it.
+- **Inserts** wait for a session that has a pending write to the key, until it has none, even if a `rollback to` or an error leaves it with a lock. They then check the key afresh, and keep their place in line if they have to wait again. With no such write, they fail at once if the key is in use, even if it's locked or their snapshot doesn't show it. Updates, deletes and `for update` wait until the row is let go.
 - **Errors** undo the work since the latest savepoint, or all of it if there's none, and leave the transaction failed. Statements are then skipped, apart from `if`, `rollback`, `rollback to`, which recovers, and `commit`, which rolls back.
 - **Lost writes.** "Loses its writes to" leaves out a row whose pending write is as it was at the savepoint. It names any other row that was written since, even with its committed values.
 - **Deadlocks.** The session whose wait would close a circle is aborted. It loses all its work and its savepoints, and the others go on. If it retries, it may retake a row that nobody is in line for. Another member that goes on to need that row can then close a new circle.
@@ -151,9 +151,9 @@ These are proved for every parsed script, of runs that end without a panic. `ste
 - A select, an update or a delete starts from such a scan, at the newest snapshot or, with one per transaction, at the one that its first query took. A plain select's reply is made from that scan alone, and it never waits.
 - A write changes nothing that another session reads. Only a commit publishes anything, and it publishes just its own session's writes. It changes nothing that an older snapshot shows. It marks a key as changed just if the session wrote it, and it has a committed row before or after.
 - A row is only written or locked if nobody else holds it and, with a snapshot per transaction, that snapshot shows it as it's now committed. Two sessions never hold the same row.
-- The check that's made of an insert's key has it wait for another session's pending write. If there's none, it reports a duplicate just if the key is in use, whoever has locked it.
+- The check that's made of an insert's key has it wait just for another session's pending write. If there's none, it reports a duplicate just if the key is in use, whoever has locked it.
 
-Only tested: filters, arithmetic and totals, the values that an update or an insert writes, that each matching row gets one turn, under the right key, that only a row that's deleted or no longer matches is passed over, that a locked key is always in use, and that a duplicate key or a write conflict comes before giving way.
+Only tested: filters, arithmetic and totals, the values that an update or an insert writes, that each matching row gets one turn, under the right key, that only a row that's deleted or no longer matches is passed over, and that a duplicate key or a write conflict comes before giving way.
 
 **Rollbacks**
 - A commit or a rollback leaves the session with no write, lock or savepoint. `rollback to` restores the writes and locks of the newest savepoint with that name. An error other than a deadlock restores those of the latest savepoint, or none. Either kind of rollback recovers a failed transaction. No rollback or error touches committed rows or another session's work.
@@ -164,7 +164,7 @@ Only tested: which savepoints a `savepoint` or a `release` statement leaves set.
 **Waits**
 - A blocked session's step is refused and changes nothing, and any other session's is taken.
 - During another session's step, a blocked one keeps its place in its step and in line, and its variables, snapshot, writes, locks and wait, and adds nothing to the transcript, unless the session that it waits for commits, rolls back or fails.
-- After each statement, the sessions that are released are just those whose row was let go. Each wait that's left is for the row's real holder. When a step ends, every session has finished its own or is blocked.
+- After each statement, the sessions that are released are just those whose row was let go, and those whose insert's key has lost its pending write. Each wait that's left is for the row's real holder, and an insert's is for one with a pending write to its key. When a step ends, every session has finished its own or is blocked.
 - No statement takes a row while another session is ahead of it in line for that row. One that waits or gives way joins the back of that row's line, unless it has a place there already. Any other result takes it out of line, and no statement moves anyone else.
 - A query only gives way at a free row, and to a session that's ahead of it in line. Giving way adds no wait.
 

@@ -120,6 +120,11 @@ pub fn Execution.advance(
       and not @query.skips_locked()
   }
 
+  // An insert only waits for a pending write.
+  claim if succeeds and result is some(:held(wait)) and @query.verb is :insert(_) {
+    store.hold(wait.holder, wait.row) is some(:written(_))
+  }
+
   // It only gives way for a free row, to a session that's ahead of it in line.
   claim if succeeds and result is some(:line(first, id)) {
     store.holder(id) is none
@@ -201,12 +206,12 @@ fn Execution.wait_before(self, id: RowId, store: Store) -> Wait? {
     not store.is_changed_since(id, @view.snapshot)
   }
 
-  // An insert waits for another session's pending write. Otherwise a key that's in use is a
+  // An insert waits just for another session's pending write. Otherwise a key that's in use is a
   // duplicate, and no other key is.
   spec is_in_doubt =
     store.blocker(@view.session, id) is some(other) and store.hold(other, id) is some(:written(_))
   claim if @query.verb is :insert(_) {
-    (not is_in_doubt or (succeeds and result is not none))
+    is_in_doubt == (succeeds and result is not none)
       and (fails Fault.duplicate_key(_))
         == (not is_in_doubt and store.visible(@view.session, id, store.now) is not none)
   }

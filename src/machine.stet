@@ -47,6 +47,15 @@ type Progress {
   transaction: Transaction = Transaction {},
 }
 
+// An insert only waits to see what becomes of a pending write. Other queries need the row itself.
+fn Progress.is_blocked_by(self, wait: Wait, store: Store) -> Bool {
+  if @paused is some(execution) and execution.query.verb is :insert(_) {
+    store.is_written_by(wait.holder, wait.row)
+  } else {
+    store.is_held_by(wait.holder, wait.row)
+  }
+}
+
 pub type Machine {
   pub readonly script: read Script,
   pub readonly store: Store,
@@ -266,7 +275,7 @@ fn Machine.run_statement(edit self, session: SessionId) -> List<SessionId> {
     return []
   }
 
-  released = @waits.release(wait => @store.holder(wait.row) != wait.holder)
+  released = @waits.release((waiter, wait) => not @sessions[waiter].is_blocked_by(wait, @store))
   prove every waiter in released {
     (old @waits.by_waiter).get(waiter)?.holder == session and effect.can_free_rows()
   }
@@ -289,7 +298,7 @@ fn Machine.perform(edit self, session: SessionId, statement: Statement) -> Effec
       }
   }
 
-  claim if succeeds and result is :waits(wait) { @store.hold(wait.holder, wait.row) is not none }
+  claim if succeeds and result is :waits(wait) { @has_cause_to_wait(session, wait) }
   claim if succeeds and result is :waits(_) | :gives_way(_, _) {
     @sessions[session].may_run(session, statement)
   } else {

@@ -256,15 +256,28 @@ test "an insert waits for a key's holder just if it has a pending write, even wh
   expect machine.events.last()?.effect == expected
 }
 
-test "an insert that waits isn't released when the write is undone, if the row stays locked" {
+test "an insert that waits is released when the write is undone, though the row stays locked" {
   script = script_of("statement", [
     "select n from t for update; savepoint s; delete from t where id = 1 | rollback to s | commit",
     "insert into t values (1, 0)",
   ])
   var machine = Machine.new(script)
   for session in [0, 1] { _ = machine.play(session) }
-  expect machine.play(0) == [(0, :rolled_back_to("s", [row_id(1)]))]
-  expect machine.play(0) == [(0, :committed), (1, :failed(:duplicate_key(row_id(1)), []))]
+  expect machine.play(0)
+    == [(0, :rolled_back_to("s", [row_id(1)])), (1, :failed(:duplicate_key(row_id(1)), []))]
+  expect machine.play(0) == [(0, :committed)]
+}
+
+test "an insert that finds a pending write again keeps its place in line" {
+  script = script_of("statement", [
+    "select n from t for update; savepoint s; delete from t | rollback to s; delete from t | commit",
+    "insert into t values (1, 0)",
+    "update t set n = 0 where id = 1",
+  ])
+  var machine = Machine.new(script)
+  for session in [0, 1, 2] { _ = machine.play(session) }
+  expect machine.play(0)[2..] == [(1, waits_for(0, 1))]
+  expect machine.play(0)[1..] == [(1, :replied(:inserted(1), [], [])), (2, waits_for(1, 1))]
 }
 
 test "a resumed insert reports a locked key from the middle of its line, and the rest keep their order" {

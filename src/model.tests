@@ -147,7 +147,9 @@ pub fn World.step(edit self, first: Size) {
       for (waiter, slot) in @line {
         if not @waiting.has(Waiting { waiter, holder: id, slot }) { continue }
         minds_locks = @clients[waiter].ops[0] is not :insert(_)
-        if not @clients[id].log.any(entry => entry.slot == slot and (entry.is_write or minds_locks)) {
+        if not @clients[id].log.any(
+          entry => entry.slot == slot and (entry.is_write or minds_locks)
+        ) {
           queue.push(waiter)
           @waiting.retain(other => other.waiter != waiter)
         }

@@ -134,16 +134,21 @@ fn Author.worker_op(edit self) -> Op {
 }
 
 fn Author.undoing_block(edit self) -> List<Op> {
-  key = keys[@rng.below(2)]
+  key = if @rng.chance(0.7) { keys[0] } else { keys[1] }
   row = Rows { source: :t, filter: :key(key) }
   write: Op = if @rng.chance(0.5) { :delete(row) } else { :update(row, @change()) }
-  match @rng.below(9) {
+  insert: Op = :insert([(Slot { source: :t, key }, @value())])
+  other_write: Op = :update(Rows { source: :r, filter: :every_row }, :add(:number(1)))
+  match @rng.below(11) {
     0 | 1 => [:select(row, :whole_rows, :for_update), :savepoint(0), write]
     2 => [:savepoint(0), write]
     3 => [:back_to(0)]
     4 => [:back_to(0), write]
-    5 | 6 => [:insert([(Slot { source: :t, key }, @value())]), :if_failed(:rollback)]
-    7 => [:commit]
+    5 => [:back_to(0), write, other_write]
+    6 => [:back_to(0), :delete(row), :commit]
+    7 => [insert, :if_failed(:rollback)]
+    8 => [other_write, insert, :if_failed(:rollback)]
+    9 => [:commit]
     else => [@op()]
   }
 }

@@ -38,6 +38,13 @@ pub type Store {
     }
   }
 
+  // A row that's only locked is a committed one, even after going back to a savepoint.
+  claim every draft in @drafts {
+    every id: RowId {
+      if draft.has_lock(id) { @committed(id, @now) is not none }
+    }
+  }
+
 pub fn Store.new(setup: Map<RowId, Row>, session_count: Size) -> Store {
   // A store starts with the setup rows and no others, and nobody holds any.
   claim every id: RowId { result.committed(id, result.now) == setup.get(id) }
@@ -201,9 +208,14 @@ pub spec fn Store.has_same_savepoints(self, session: SessionId, before: Store) -
   @drafts.get(session) is some(draft) and draft.keeps_savepoints(was.savepoints.size, was)
 }
 
+// The session still holds each row that it held, and has a pending write wherever it had one.
 pub spec fn Store.has_freed_nothing(self, session: SessionId, before: Store) -> Bool {
   every id: RowId {
-    before.hold(session, id) is none or @hold(session, id) is not none
+    match before.hold(session, id) {
+      none => true
+      some(:locked) => @hold(session, id) is not none
+      some(:written(_)) => @hold(session, id) is some(:written(_))
+    }
   }
 }
 
@@ -218,7 +230,7 @@ pub spec fn Store.differs_only_for(self, session: SessionId, before: Store) -> B
 }
 
 pub fn Store.lock(edit self, session: SessionId, id: RowId) {
-  proved require @blocker(session, id) is none
+  proved require @blocker(session, id) is none and @visible(session, id, @now) is not none
 
   claim @holder(id) == session and @differs_only_for(session, old self)
   claim every other: RowId, snapshot: Snapshot {

@@ -31,6 +31,12 @@ spec fn Savepoint.is_reached_from(self, later: Holds) -> Bool {
   }
 }
 
+// The row is locked but not written, or was at a savepoint.
+spec fn Draft.has_lock(self, id: RowId) -> Bool {
+  @holds.get(id) is some(:locked)
+    or any savepoint in @savepoints { savepoint.holds.get(id) is some(:locked) }
+}
+
 // The savepoints are the first `count` of those there were, and each stands for the same holds.
 spec fn Draft.keeps_savepoints(self, count: Int, before: Draft) -> Bool {
   @savepoints.size == count and count <= before.savepoints.size and every at in 0..count {

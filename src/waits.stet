@@ -93,24 +93,27 @@ pub fn Waits.add(edit self, waiter: SessionId, wait: Wait) -> List<SessionId>? {
 }
 
 // Ends the waits that are over, and returns their sessions.
-pub fn Waits.release(edit self, is_over: pure fn(Wait) -> Bool) -> List<SessionId> {
+pub fn Waits.release(edit self, is_over: pure fn(SessionId, Wait) -> Bool) -> List<SessionId> {
   claim every waiter, wait in old @by_waiter {
-    @by_waiter.get(waiter) == if is_over(wait) { none } else { wait }
+    @by_waiter.get(waiter) == if is_over(waiter, wait) { none } else { wait }
   }
 
   claim every waiter, _ in @by_waiter { (old @by_waiter).has(waiter) }
 
   // It returns just the sessions whose waits are over, once each, in the order that they were kept.
   claim every session: SessionId {
-    result.has(session) == ((old @by_waiter).get(session) is some(wait) and is_over(wait))
+    result.has(session) == ((old @by_waiter).get(session) is some(wait) and is_over(session, wait))
   }
 
   claim has_no_repeats(result)
   claim result
-    == (old @by_waiter).entry_list().filter(entry => is_over(entry.value)).map(entry => entry.key)
+    == (old @by_waiter).entry_list()
+      .filter(entry => is_over(entry.key, entry.value))
+      .map(entry => entry.key)
 
-  released = @by_waiter.filter_map((waiter, wait) => if is_over(wait) { waiter } else { none })
-  @by_waiter.retain((_, wait) => not is_over(wait))
+  released =
+    @by_waiter.filter_map((waiter, wait) => if is_over(waiter, wait) { waiter } else { none })
+  @by_waiter.retain((waiter, wait) => not is_over(waiter, wait))
   released
 }
 

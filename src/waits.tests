@@ -14,6 +14,6 @@ test "sessions are released in the order that they began to wait" {
   _ = waits.add(3, on(0))
   _ = waits.add(2, on(0, key: 2))
   _ = waits.add(1, on(0))
-  expect waits.release(wait => wait.row.key == 1) == [3, 1]
+  expect waits.release((_, wait) => wait.row.key == 1) == [3, 1]
   expect waits.by_waiter.keys() == [2]
 }
