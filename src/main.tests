@@ -570,6 +570,37 @@ test "a ';' or a line break keeps a rollback and a savepoint apart" with scenari
   expect_report(script, expected)
 }
 
+test "a CR alone ends a comment, and keeps a rollback and a savepoint apart" with scenarios {
+  script = """
+    table t (id, n) values (1, 10)
+    session a snapshot per statement \{
+      a1: update t set n = n + 1; commit
+    }
+    # b doubles it
+    session b snapshot per statement \{
+      b1: rollback
+      savepoint s; update t set n = n * 2; commit
+    }
+    """
+  expected = """
+    Outcome 1, from 1 schedule
+      a: a1 updated 1 row; a1 committed
+      b: b1 rolled back; b1 updated 1 row; b1 committed
+      final t: (1, 22)
+      Schedule 1: a1 b1
+
+    Outcome 2, from 1 schedule
+      a: a1 updated 1 row; a1 committed
+      b: b1 rolled back; b1 updated 1 row; b1 committed
+      final t: (1, 21)
+      Schedule 2: b1 a1
+
+    Enumerated 2 schedules, which is all of them: 2 outcomes.
+
+    """
+  expect_report("{script}\n".replace("\n", "\r"), expected, "--transcripts off")
+}
+
 const write_skew = """
   table t (id, n) values (1, 1), (2, 1)
   session ann snapshot per transaction \{
