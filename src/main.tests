@@ -601,6 +601,43 @@ test "a CR alone ends a comment, and keeps a rollback and a savepoint apart" wit
   expect_report("{script}\n".replace("\n", "\r"), expected, "--transcripts off")
 }
 
+// Ends each line with a break of any kind.
+fn with_mixed_breaks(lines: [Str], edit rng: random.Rng) -> Text {
+  var text = ""
+  for line in lines {
+    text += line
+
+    // An LF right after a CR would be part of the same break.
+    text += ["\r", "\r\n", "\n"][rng.below(if text.ends_with("\r") { 2 } else { 3 })]
+  }
+
+  text
+}
+
+test "a script gives the same report or message whichever line breaks it uses" with scenarios {
+  set_time_limit(120s)
+  gaps = [" ", " ", "\n", "\n\n", " # a -- comment\n", "#\n"]
+  mistakes = ["--", "rollback savepoint", "é", "@", "}"]
+  with_script("", () => {
+    var reports = 0
+    for seed in 0..300 {
+      var rng = random.new(seed)
+      text = script_text(List.filled_by(2, _ => random_plan(edit rng, 2)))
+      var words = text.replace(";", "").words().map(word => "{word}")
+      if rng.chance(0.5) {
+        words.insert(rng.below(words.size), mistakes[rng.below(mistakes.size)])
+      }
+
+      script = words.map(word => word + gaps[rng.below(gaps.size)]).join("") + "\n"
+      result = run_command("-", input: script)
+      expect run_command("-", input: with_mixed_breaks(script.lines(), edit rng)) == result
+      if result.exit_code == 0 { reports += 1 }
+    }
+
+    expect 100 <= reports <= 200
+  })
+}
+
 const write_skew = """
   table t (id, n) values (1, 1), (2, 1)
   session ann snapshot per transaction \{
