@@ -20,6 +20,7 @@ None.
 14. With `limit N`, it takes at most N rows, and locks no others.
 15. A judged report names every session that's left open in any outcome.
 16. An insert is only blocked by a session that has a pending write to its key.
+17. A script gives the same report or message whichever line breaks it uses.
 
 ## Other rules
 - Sessions that one statement releases run in the order that they joined their lines, by waiting or giving way, even if the rows differ.
@@ -28,7 +29,7 @@ None.
 - Division rounds toward zero. Overflow and division by zero are errors of the session. The sum of no rows is 0.
 - An impossible schedule has no outcome, and its transcript is printed even with `--transcripts off`. `--limit` doesn't apply to listed schedules.
 - Keywords can't be names, apart from `snapshot`, `per`, `statement`, `transaction`, `count`, `sum`, `skip`, `locked` and `limit`. Before a `:`, `skip` or `limit` is the next step's name. Steps' names are unique across the script.
-- `--` is refused outside a comment, since it isn't one here. A line runs to the next LF, so a CR alone doesn't end a comment, or separate `rollback` from `savepoint`.
+- `--` is refused outside a comment, since it isn't one here.
 - A select, an update or a delete reads its whole table, even for one key, so its time grows with the table.
 - Parentheses and branches nest to about 200 levels, where each `else if` counts as one.
 - An outcome with exactly 100,000 orders is judged.

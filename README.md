@@ -68,7 +68,7 @@ Listed 2 schedules: 2 outcomes.
 It exits with 1 if a listed schedule is impossible, 2 for a mistake in the script or the command line, and 3 if output was lost. A session's errors and anomalies are results, so they exit with 0.
 
 ## Scripts
-Declare each table and step before it's used. Keywords can be in any case, but names are case-sensitive. Line breaks and the `;` after a statement are optional, except that a `savepoint` right after a `rollback` needs a `;` or a line break before it, so `rollback savepoint s` is refused as a `rollback to` that lacks its `to`. A comment starts with `#`.
+Declare each table and step before it's used. Keywords can be in any case, but names are case-sensitive. Line breaks and the `;` after a statement are optional, except that a `savepoint` right after a `rollback` needs a `;` or a line break before it, so `rollback savepoint s` is refused as a `rollback to` that lacks its `to`. A comment starts with `#`. LF, CR LF and a CR alone each count as one line break, even mixed in one script.
 
     table NAME (KEY, COLUMN, ...) [values (1, 2, ...), ...]
     session NAME snapshot per statement|transaction { STEP: STATEMENT... STEP: ... }

@@ -18,6 +18,9 @@ pub fn Name.is_variable(self) -> Bool { @text.starts_with("@") }
 pub type Reader { scanner: scan.Scanner }
 
 pub fn Reader.new(text: Str) -> Reader {
+  // Only LF ends a line here, and in the scanner.
+  proved require not text.has('\r')
+
   Reader { scanner: scan.new(text, scan.Comments { line: "#" }) }
 }
 

@@ -16,7 +16,8 @@ type Parser {
 }
 
 pub fn parse_script(text: Str) -> Script {
-  var parser = Parser { input: Reader.new(text) }
+  with_lf = text.replace("\r\n", "\n").replace("\r", "\n")
+  var parser = Parser { input: Reader.new(with_lf) }
   parser.input.reject_sql_comments()
   parser.parse_all() catch TooDeep(_) {
     offset = parser.input.offset()

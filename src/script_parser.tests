@@ -78,6 +78,10 @@ test "an SQL comment isn't taken for arithmetic" {
   expect mistake_after("# a comment", "# -- a comment") == "none"
 }
 
+test "LF, CR LF and a CR alone each count as one line break" {
+  expect mistake("\n\r\n\r\r\n\n\r ?").starts_with("7:2: ")
+}
+
 const gaps: List<Text> = ["", " ", "\t", "\r", "\n", "\r\n", "# to; savepoint\n"]
 
 test "'savepoint' can only follow 'rollback' after a ';' or a line break" {
@@ -85,7 +89,7 @@ test "'savepoint' can only follow 'rollback' after a ';' or a line break" {
   pair = "{each("rollback", "RollBack")}{gap}{each("savepoint", "SAVEPOINT")} s"
   (before, after) = each(("", ""), ("commit ", "; commit"), ("if failed \{} else \{ ", " }"))
   found = mistake_after("COMMIT", before + pair + after)
-  if gap.contains(";") or gap.contains("\n") {
+  if gap.contains(";") or gap.contains("\n") or gap.contains("\r") {
     expect found == "none"
   } else {
     expect found.starts_with("9:{7 + before.size}: ") and found.contains("'rollback to'")
