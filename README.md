@@ -194,7 +194,7 @@ Only tested: that enumeration finds each schedule once, and says when it stopped
 - With or without judging, each schedule is a new run of just its steps, as above.
 
 So it's proved that the search misses no order, but not that an order is replayed correctly, since the claims use the same code for that. Only tested:
-- Which transactions count or are left open, and what's recorded of them.
+- Which transactions count or are left open, and what's recorded of them. A table that none of them uses isn't recorded, since it can't differ.
 - That an outcome's first schedule, which is the one that's judged, stands for its others.
 - That a replay takes the transactions in sequence from the setup rows, and gives the right results, rows and count of queries.
 - That the named order is the first of its kind, and the counting of orders for the limit.

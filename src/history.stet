@@ -33,8 +33,9 @@ pub data Transaction { committed_by: StepId, operations: List<Operation> }
 pub data History {
   // The counted transactions of each session that has any, with the sessions in declared order.
   sequences: List<List<Transaction>>,
-  // The committed rows of each table.
-  final_rows: List<List<Row>>,
+  // The committed rows of each table that those use, in declared order. Any other table ends with
+  // its setup rows, both in the outcome and in every order.
+  final_rows: Map<Size, List<Row>>,
   // The sessions that ended inside a transaction that had begun a query.
   left_open: List<SessionId>,
 }
@@ -49,8 +50,25 @@ pub fn history_of(machine: Machine) -> History {
     if not log.counted.is_empty() { sequences.push(log.counted) }
   }
 
-  final_rows = machine.script.tables.map(source => machine.store.committed_rows(source.id))
+  used = tables_used(sequences).keys().sorted()
+  final_rows = Map.of(used, table_id => (table_id, machine.store.committed_rows(table_id)))
   History { sequences, final_rows, left_open }
+}
+
+fn tables_used(sequences: [List<Transaction>]) -> Set<Size> {
+  var used = Set<Size>()
+  for_each_query(sequences, run => { used.add(run.query.source.id) })
+  used
+}
+
+pub fn for_each_query(sequences: [List<Transaction>], visit: fn(QueryRun)) {
+  for sequence in sequences {
+    for transaction in sequence {
+      for operation in transaction.operations {
+        if operation is :query(run) { visit(run) }
+      }
+    }
+  }
 }
 
 type SessionLog {

@@ -1,7 +1,8 @@
 // Searches the orders in which a history's transactions could run one at a time.
 import ./history { History }
-import ./replay { Mismatch, Replay, Tables, replay }
+import ./replay { Mismatch, Replay, replay }
 import ./store { Row }
+import ./tables { Tables }
 
 part orders_terms
 
@@ -52,15 +53,14 @@ fn Point.after(take self, history: History, turn: Size) -> Point {
 // Returns the first difference of an order that ends here.
 fn Point.difference(self, history: History) -> Difference? {
   claim (result is none)
-    == (@so_far is :agrees(tables) and every table_id, rows in history.final_rows {
-      tables.get(table_id) is some(tree) and tree.rows() == rows
-    })
+    == (@so_far is :agrees(tables)
+      and every table_id, rows in history.final_rows { tables.tree(table_id).rows() == rows })
 
   match @so_far {
     :differs(mismatch) => :query(mismatch)
     :agrees(tables) => {
       for table_id, expected in history.final_rows {
-        rows = tables[table_id].rows()
+        rows = tables.tree(table_id).rows()
         if rows != expected { return :final_rows(table_id, rows) }
       }
 

@@ -1,9 +1,10 @@
 import ./played { play, script_of }
-import ./replay { setup_tables }
+import ./tables { setup_tables }
 
 fn best_for(turns: [Str]) -> Trial {
   script = script_of("statement", turns)
-  best_order(play(script), setup_tables(script))
+  history = play(script)
+  best_order(history, setup_tables(script.setup, history))
 }
 
 test "of the orders that agree, the first is chosen, and not the one that really ran" {

@@ -3,12 +3,9 @@ import ./execution { Execution, View }
 import ./expression { Scope }
 import ./history { Answer, QueryRun, Transaction }
 import ./lines { Lines }
-import ./row_tree { RowTree }
-import ./script { Script, Statement, StepId }
+import ./script { Statement, StepId }
 import ./store { Row, RowId, Store }
-
-// The committed rows of each table, which are all that one transaction of an order leaves the next.
-pub type Tables = List<RowTree>
+import ./tables { Tables }
 
 // A query that got another answer than it really had, after `agreed` others of its transaction.
 pub data Mismatch { step: StepId, statement: Frozen<Statement>, answer: Answer, agreed: Size }
@@ -17,16 +14,6 @@ pub type Replay = agrees(Tables) | differs(Mismatch)
 
 // Each replay has a store of its own, with one session and no commits.
 const alone = View { session: 0, isolation: :statement, snapshot: 0 }
-
-pub fn setup_tables(script: Script) -> Tables {
-  var tables = List.filled(script.tables.size, RowTree.empty)
-  for id, row in script.setup { put(edit tables, id, row) }
-  tables
-}
-
-fn put(edit tables: Tables, id: RowId, row: Row?) {
-  tables[id.table_id] = tables[id.table_id].with_row(id.key, row)
-}
 
 pub fn replay(transaction: Transaction, take tables: Tables) -> Replay {
   // It agrees just if each of its queries is repeated, and gets the answer that it really had.
@@ -61,7 +48,7 @@ pub fn replay(transaction: Transaction, take tables: Tables) -> Replay {
   }
 
   for id in store.held_by(alone.session) {
-    put(edit tables, id, store.read(alone.session, id, alone.snapshot))
+    tables.put(id, store.read(alone.session, id, alone.snapshot))
   }
 
   :agrees(tables)
@@ -97,10 +84,10 @@ fn rows_in_reach(transaction: Transaction, tables: Tables) -> Map<RowId, Row> {
       for values in inserted {
         // An insert that fails here does so again when it's repeated, before it looks at any row.
         key = Scope { variables: run.variables }.value(values[0]) catch _ { break }
-        if tables[table_id].get(key) is some(row) { rows[RowId { table_id, key }] = row }
+        if tables.tree(table_id).get(key) is some(row) { rows[RowId { table_id, key }] = row }
       }
     } else if scanned.add(table_id) {
-      for row in take tables[table_id].rows() { rows[RowId { table_id, key: row[0] }] = row }
+      for row in take tables.tree(table_id).rows() { rows[RowId { table_id, key: row[0] }] = row }
     }
   }
 

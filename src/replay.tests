@@ -1,17 +1,18 @@
 import ./played { play, script_of }
+import ./tables { setup_tables }
 
 // Repeats session a's transaction, with these rows in t.
 fn replay_on(turns: [Str], rows: [Row]) -> Replay {
-  var tables: Tables = [:empty, :empty]
-  for row in rows { put(edit tables, RowId { table_id: 0, key: row[0] }, row) }
-  replay(play(script_of("transaction", turns)).sequences[0][0], tables)
+  history = play(script_of("transaction", turns))
+  setup = Map.of(rows, row => (RowId { table_id: 0, key: row[0] }, row))
+  replay(history.sequences[0][0], setup_tables(setup, history))
 }
 
 test "a transaction that gets the same results agrees, whatever it then writes" {
   turn =
     "a1: update t set n = n + 1; delete from t where id = 2; insert into t values (3, 0); commit"
   expect replay_on([turn], [[2, 0], [7, 70]]) is :agrees(tables)
-    and tables[0].rows() == [[3, 0], [7, 71]]
+    and tables.tree(0).rows() == [[3, 0], [7, 71]]
 }
 
 test "a query has to agree even if it's later undone" {
@@ -24,7 +25,7 @@ test "a query has to agree even if it's later undone" {
 
 test "an error has to be the same error, and its writes are undone" {
   turn = "a1: savepoint s; insert into t values (5, 0), (1, 0), (2, 0); rollback to s; commit"
-  expect replay_on([turn], [[1, 9]]) is :agrees(tables) and tables[0].rows() == [[1, 9]]
+  expect replay_on([turn], [[1, 9]]) is :agrees(tables) and tables.tree(0).rows() == [[1, 9]]
   expect replay_on([turn], [[2, 9]]) is :differs(mismatch)
     and mismatch.answer == :failed(:duplicate_key(RowId { table_id: 0, key: 2 }))
 }
@@ -42,5 +43,5 @@ test "any kind of error can be recovered from, and a write conflict just happens
     "a2: {failing}; savepoint s; delete from t; rollback to s; commit",
   ]
   expect replay_on(turns, [[1, 1], [2, 2]]) is :agrees(tables)
-    and tables[0].rows() == [[1, 1], [2, 2]]
+    and tables.tree(0).rows() == [[1, 1], [2, 2]]
 }

@@ -24,7 +24,7 @@ pub fn RowTree.with_row(self, key: Int, row: Row?, level: Size = 0) -> RowTree {
     :fork(clear, set) => :fork(Frozen.of(clear.with_row(key, row, level + 1)), set)
     :leaf(other) if other[0] != key => {
       empty = Frozen.of(RowTree.empty)
-      RowTree.fork(empty, empty).with_row(other[0], other, level).with_row(key, row, level)
+      RowTree.fork(empty, empty).with_row(other[0], copy other, level).with_row(key, row, level)
     }
     :leaf(_) | :empty => if row is some(kept) { :leaf(copy kept) } else { :empty }
   }

@@ -1,8 +1,8 @@
 // Says whether an outcome could come from running its transactions one at a time.
 import ./history { History }
 import ./orders { Difference, Order, best_order, tried }
-import ./replay { setup_tables }
 import ./script { Script }
+import ./tables { setup_tables }
 import ./wording
 
 const max_orders = 100_000
@@ -12,12 +12,13 @@ pub type Verdict = serializable(Order) | anomaly(closest: Order, Difference) | n
 pub fn judge(script: Script, history: History) -> Verdict {
   // An outcome is only serializable if the named order agrees with it.
   claim if result is :serializable(order) {
-    tried(history, setup_tables(script), order) is some(trial) and trial.difference is none
+    tried(history, setup_tables(script.setup, history), order) is some(trial)
+      and trial.difference is none
   }
 
   // It's only an anomaly if no order agrees. The named one has this difference, and none is closer.
   claim if result is :anomaly(closest, difference) {
-    setup = setup_tables(script)
+    setup = setup_tables(script.setup, history)
     tried(history, setup, closest) is some(named)
       and named.difference == difference
       and every order: Order {
@@ -31,7 +32,7 @@ pub fn judge(script: Script, history: History) -> Verdict {
   claim (result is :not_judged) == has_too_many_orders(history.sequences.map(it => it.size))
 
   if has_too_many_orders(history.sequences.map(sequence => sequence.size)) { return :not_judged }
-  best = best_order(history, setup_tables(script))
+  best = best_order(history, setup_tables(script.setup, history))
   difference = best.difference else return :serializable(best.order)
   :anomaly(best.order, difference)
 }
