@@ -863,6 +863,34 @@ test "an order keeps a session's transactions in sequence" with scenarios {
   expect_report(script, expected, "--serial --transcripts off")
 }
 
+test "in an order, a where that names one key can still fail on another row" with scenarios {
+  script = """
+    table t (id, n) values (1, 1), (2, 1)
+    session a snapshot per statement \{
+      a1: select n from t where id = 1
+      a2: update t set n = 0 where id = 2; commit
+    }
+    session b snapshot per statement \{
+      b1: update t set n = 5 where 10 / n > 0 and id = 1; commit
+    }
+    schedule a1 b1 a2
+    """
+  expected = """
+    Outcome 1, from 1 schedule
+      a: a1 read (1); a2 updated 1 row; a2 committed
+      b: b1 updated 1 row; b1 committed
+      final t: (1, 5), (2, 0)
+      anomaly, closest to: a (a2), b (b1)
+      which gives: b1 update t set n = 5 where 10 / n > 0 and id = 1 -> error: division by zero
+      Schedule 1: a1 b1 a2
+
+    Serializable: 0. Anomalies: 1. Not judged: 0.
+    Listed 1 schedule: 1 outcome.
+
+    """
+  expect_report(script, expected, "--serial --transcripts off")
+}
+
 test "eight sessions are judged, but nine have too many orders" with scenarios {
   script = """
     table t (id, n) values (1, 0)

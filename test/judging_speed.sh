@@ -34,3 +34,30 @@ for rows in 1000 10000; do
   } | judge
   expect_all_serializable 1,000
 done
+
+# Two sessions each run nine transactions on one key.
+for rows in 1000 3000; do
+  {
+    table t "$rows"
+    echo 'session a snapshot per statement {'
+    for i in 1 2 3 4 5 6 7 8 9; do echo "a$i: update t set n = n + 1 where id = 1; commit"; done
+    echo '} session b snapshot per statement {'
+    for i in 1 2 3 4 5 6 7 8 9; do echo "b$i: update t set n = n * 2 where id = 1; commit"; done
+    echo '}'
+  } | judge
+  expect_all_serializable 504
+done
+
+# In one listed schedule, six sessions set row 1, and two more lose an update to row 2.
+{
+  table t 100000
+  for s in 1 2 3 4 5 6; do
+    echo "session w$s snapshot per statement { a$s: update t set n = $s where id = 1; commit }"
+  done
+  for s in 7 8; do
+    echo "session w$s snapshot per statement { a$s: select n into @n from t where id = 2"
+    echo "b$s: update t set n = @n + 1 where id = 2; commit }"
+  done
+  echo 'schedule a1 a2 a3 a4 a5 a6 a7 a8 b7 b8'
+} | judge
+grep -xF '  which gives: a8 select n into @n from t where id = 2 -> read (1)' out
