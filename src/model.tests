@@ -262,6 +262,9 @@ fn Client.matches(self, rows: Rows, row: Row) -> Bool {
     :even => n % 2 == 0
     :at_least(value) => n >= @value(value)
     :every_row => true
+    :dividing(pole, _) if n == pole => fail Trouble { text: "division by zero" }
+    :dividing(pole, _) if n == pole - 1 => fail Trouble { text: "integer out of range" }
+    :dividing(_, wanted) => slot.key == wanted
   }
 }
 

@@ -24,7 +24,10 @@ pub fn Slot.row(self, n: Str) -> Text {
 }
 
 pub data Rows { source: Table, filter: Filter }
-pub type Filter = key(Int) | even | at_least(Value) | every_row
+
+// `dividing` names a key, but first divides by each row's n less `pole`, which can fail in two
+// ways.
+pub type Filter = key(Int) | even | at_least(Value) | every_row | dividing(pole: Int, key: Int)
 
 pub type Variable = x | y
 pub type Value = number(Int) | variable(Variable)
@@ -81,8 +84,14 @@ pub fn undoing_plan(edit rng: random.Rng, step_count: Size) -> Plan {
 }
 
 // A session whose transactions take two steps each, and mostly commit, even after an error.
-pub fn committing_plan(edit rng: random.Rng, transaction_count: Size, skips: Bool = false) -> Plan {
-  var author = Author { rng: random.new(rng.below(1 << 62)), skips }, steps = List<List<Op>>()
+pub fn committing_plan(
+  edit rng: random.Rng,
+  transaction_count: Size,
+  skips: Bool = false,
+  divides: Bool = false,
+) -> Plan {
+  var author = Author { rng: random.new(rng.below(1 << 62)), skips, divides }
+  var steps = List<List<Op>>()
   for _ in 0..transaction_count {
     steps.push(author.recovering_block())
     steps.push(author.recovering_block() + author.recovering_block() + [Op.commit])
@@ -92,8 +101,14 @@ pub fn committing_plan(edit rng: random.Rng, transaction_count: Size, skips: Boo
 }
 
 // Writes one session. It only uses the variables that an earlier select has named. With `skips`,
-// some of its statements are selects that skip locked rows.
-type Author { rng: random.Rng, skips: Bool = false, named: List<Variable> = [] }
+// some of its statements are selects that skip locked rows, and with `divides`, some filters can
+// fail.
+type Author {
+  rng: random.Rng,
+  skips: Bool = false,
+  divides: Bool = false,
+  named: List<Variable> = [],
+}
 
 fn Author.block(edit self) -> List<Op> {
   if @rng.chance(0.5) { [@op()] } else { [@op(), @op()] }
@@ -175,6 +190,7 @@ fn Author.value(edit self) -> Value {
 // One table is the busier, so that sessions often meet.
 fn Author.rows(edit self) -> Rows {
   filter: Filter = match @rng.below(7) {
+    0..=2 if @divides => :dividing(@rng.below(6), @key())
     0 => :even
     1 => :every_row
     2 => :at_least(@value())
@@ -239,6 +255,7 @@ fn Filter.text(self) -> Text {
     :even => " where n % 2 = 0"
     :at_least(value) => " where n >= {value.text()}"
     :every_row => ""
+    :dividing(pole, key) => " where {Int.min_value()} / (n - {pole}) <> 0 and id = {key}"
   }
 }
 

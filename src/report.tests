@@ -32,7 +32,7 @@ fn expect_little_added(smaller: Str, larger: Str) {
   expect judged < 2 * unjudged
 }
 
-const small_table = "table t (id, n) values (1, 1), (2, 1)"
+const small_table = "table t (id, n) values (1, 1), (2, 1), (3, 1)"
 
 // Their keys lie on both sides of the small table's.
 fn more_rows(count: Size) -> Text {
@@ -47,4 +47,25 @@ test "unused tables add little to judging, wherever they're declared" {
   smaller = parts.join("\n")
   parts.insert(each(0..=2), unused.join("\n"))
   expect_little_added(smaller, parts.join("\n"))
+}
+
+test "rows that no query matches add little to judging, however it's worded" {
+  query = each("select * from t", "select sum(n) from t", "update t set n = 2", "delete from t")
+  filter = each(
+    "id = 3",
+    "1 + 2 = id",
+    "id = @key",
+    "id = 3 or id = 4",
+    "id > 2 and not id > 4",
+    "10 / n > 0 and id = 3",
+    "n < 0",
+    // These fail on each of the added rows.
+    "id = 1 / 0",
+    "10 / (n - 7) > 0 and id = 3",
+  )
+  sessions = sessions_that_run(
+    "select id into @key from t where id = 3; savepoint s; insert into t values (4, 1); "
+      + "{query} where {filter}; rollback to s"
+  )
+  expect_little_added("{small_table} {sessions}", "{small_table}{more_rows(500)} {sessions}")
 }

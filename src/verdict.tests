@@ -25,10 +25,11 @@ test "the limit is on orders, and not on transactions" {
 }
 
 // Judges a random schedule of a random script on both, and returns the verdict.
-fn compare_with_model(seed: Int, skips: Bool = false) -> Text {
+fn compare_with_model(seed: Int, skips: Bool = false, divides: Bool = false) -> Text {
   var rng = random.new(seed)
   count = 2 + rng.below(3)
-  plans = List.filled_by(count, _ => committing_plan(edit rng, 1 + rng.below(6 / count), skips))
+  plans =
+    List.filled_by(count, _ => committing_plan(edit rng, 1 + rng.below(6 / count), skips, divides))
   script = parse_script(script_text(plans))
   var machine = Machine.new(script), world = World.new(plans)
   while rng.chance(0.97) and rng.choice(world.ready()) is some(session) {
@@ -42,8 +43,8 @@ fn compare_with_model(seed: Int, skips: Bool = false) -> Text {
   lines.join(" | ")
 }
 
-test "any verdict is the plain model's" (seed: Int, skips: Bool) {
-  _ = compare_with_model(seed, skips)
+test "any verdict is the plain model's" (seed: Int, skips: Bool, divides: Bool) {
+  _ = compare_with_model(seed, skips, divides)
 }
 
 test "the comparison of verdicts reaches the rare cases" {
@@ -70,6 +71,14 @@ test "verdicts are the plain model's where selects skip locked rows" {
   set_time_limit(120s)
   verdicts = List.filled_by(2000, seed => compare_with_model(seed, skips: true))
   for rare in ["skip locked -> read", "limit 1 -> read", "limit 2 -> error: into needs one row"] {
+    expect verdicts.any(verdict => verdict.contains(rare))
+  }
+}
+
+test "verdicts are the plain model's where a filter can fail on a row that it doesn't name" {
+  set_time_limit(120s)
+  verdicts = List.filled_by(3000, seed => compare_with_model(seed, divides: true))
+  for rare in ["-> error: division by zero", "-> error: integer out of range", "gives: final t"] {
     expect verdicts.any(verdict => verdict.contains(rare))
   }
 }
