@@ -139,7 +139,7 @@ If any outcomes that `--anomalies` leaves out have a `left open` line, one line 
 
     Left open, and not counted, in 3 outcomes not shown: ann, cy.
 
-Each outcome is searched separately, so judging is slowest when there are thousands that only their final rows tell apart. The 5,040 outcomes of seven such transactions take about half a minute.
+Each outcome is searched separately, so judging is slowest when there are thousands that only their final rows tell apart. The 5,040 outcomes of seven such transactions take about half a minute. The search leaves out the tables that no counted query uses, and the setup rows that none matches or fails on, so those cost about as much as they do unjudged. It still goes through all of a table's other rows at each turn, so one query that matches most of a large table makes judging slow.
 
 ## What's proved, and what's tested
 These are proved for every parsed script, of runs that end without a panic. `stet prove --list-claims` prints the claims. Two gaps are shared by the rules about queries and rollbacks:
@@ -191,12 +191,14 @@ Only tested: that enumeration finds each schedule once, and says when it stopped
 **Verdicts**
 - An outcome is only called serializable if the named order agrees when it's replayed, and only an anomaly if no order does. The closest order gives the difference that's reported, and no order has more queries that agree. An order gives each session a turn for each of its counted transactions.
 - A replayed transaction agrees just if each of its queries gets the recorded result, and a whole order only if it also leaves each table's recorded rows.
+- The search is made without some rows that are set aside. Each of those is a setup row that the outcome left as it was, and no other row or transaction is left out of what was recorded.
 - With or without judging, each schedule is a new run of just its steps, as above.
 
 So it's proved that the search misses no order, but not that an order is replayed correctly, since the claims use the same code for that. Only tested:
 - Which transactions count or are left open, and what's recorded of them. A table that none of them uses isn't recorded, since it can't differ.
 - That an outcome's first schedule, which is the one that's judged, stands for its others.
 - That a replay takes the transactions in sequence from the setup rows, and gives the right results, rows and count of queries.
+- That a row that's set aside could make no difference to any order, and is put back for `which gives:`.
 - That the named order is the first of its kind, and the counting of orders for the limit.
 - That a schedule without overlapping transactions is never an anomaly.
 

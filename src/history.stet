@@ -1,7 +1,7 @@
 // What an outcome is judged by: the transactions that count, and the rows that they left. All of it
 // follows from the outcome, so any of an outcome's schedules gives the same history.
 import ./execution { Reply }
-import ./expression { Variables }
+import ./expression { Scope, Variables }
 import ./fault { Fault }
 import ./machine { Event, Machine }
 import ./query { Query }
@@ -18,6 +18,14 @@ pub data QueryRun {
   query: Frozen<Query>,
   variables: Variables,
   answer: Answer,
+}
+
+// Returns the keys that an insert may look at, or none for any other query.
+pub fn QueryRun.inserted_keys(self) -> List<Int>? {
+  :insert(rows) = @query.verb else return none
+
+  // An insert that fails here does so again when it's repeated, before it looks at any row.
+  rows.map(values => Scope { variables: @variables }.value(values[0])) catch _ { List<Int>() }
 }
 
 // A query, or another statement that took effect. What an error undoes needs no operation, since

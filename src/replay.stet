@@ -1,6 +1,5 @@
 // Repeats a counted transaction by itself, and compares its results with the real ones.
 import ./execution { Execution, View }
-import ./expression { Scope }
 import ./history { Answer, QueryRun, Transaction }
 import ./lines { Lines }
 import ./script { Statement, StepId }
@@ -80,10 +79,8 @@ fn rows_in_reach(transaction: Transaction, tables: Tables) -> Map<RowId, Row> {
   for operation in transaction.operations {
     :query(run) = operation else continue
     table_id = run.query.source.id
-    if run.query.verb is :insert(inserted) {
-      for values in inserted {
-        // An insert that fails here does so again when it's repeated, before it looks at any row.
-        key = Scope { variables: run.variables }.value(values[0]) catch _ { break }
+    if run.inserted_keys() is some(keys) {
+      for key in keys {
         if tables.tree(table_id).get(key) is some(row) { rows[RowId { table_id, key }] = row }
       }
     } else if scanned.add(table_id) {

@@ -1,5 +1,6 @@
 // Says whether an outcome could come from running its transactions one at a time.
 import ./history { History }
+import ./narrowing { narrow }
 import ./orders { Difference, Order, best_order, tried }
 import ./script { Script }
 import ./tables { setup_tables }
@@ -12,17 +13,20 @@ pub type Verdict = serializable(Order) | anomaly(closest: Order, Difference) | n
 pub fn judge(script: Script, history: History) -> Verdict {
   // An outcome is only serializable if the named order agrees with it.
   claim if result is :serializable(order) {
-    tried(history, setup_tables(script.setup, history), order) is some(trial)
-      and trial.difference is none
+    narrowed = narrow(script.setup, history)
+    setup = setup_tables(narrowed.setup, narrowed.history)
+    tried(narrowed.history, setup, order) is some(trial) and trial.difference is none
   }
 
   // It's only an anomaly if no order agrees. The named one has this difference, and none is closer.
   claim if result is :anomaly(closest, difference) {
-    setup = setup_tables(script.setup, history)
-    tried(history, setup, closest) is some(named)
-      and named.difference == difference
+    narrowed = narrow(script.setup, history)
+    setup = setup_tables(narrowed.setup, narrowed.history)
+    tried(narrowed.history, setup, closest) is some(named)
+      and named.difference is some(found)
+      and narrowed.widen(found, history) == difference
       and every order: Order {
-        if tried(history, setup, order) is some(other) {
+        if tried(narrowed.history, setup, order) is some(other) {
           other.difference is not none and other.agreed <= named.agreed
         }
       }
@@ -32,9 +36,10 @@ pub fn judge(script: Script, history: History) -> Verdict {
   claim (result is :not_judged) == has_too_many_orders(history.sequences.map(it => it.size))
 
   if has_too_many_orders(history.sequences.map(sequence => sequence.size)) { return :not_judged }
-  best = best_order(history, setup_tables(script.setup, history))
+  narrowed = narrow(script.setup, history)
+  best = best_order(narrowed.history, setup_tables(narrowed.setup, narrowed.history))
   difference = best.difference else return :serializable(best.order)
-  :anomaly(best.order, difference)
+  :anomaly(best.order, narrowed.widen(difference, history))
 }
 
 // `sizes` has each session's number of transactions.
