@@ -202,4 +202,4 @@ So it's proved that the search misses no order, but not that an order is replaye
 - That the named order is the first of its kind, and the counting of orders for the limit.
 - That a schedule without overlapping transactions is never an anomaly.
 
-**Parsing, grouping and all of the report's wording are only tested.** Random scripts are run on a second, plain model. They have two tables, variables, totals, branches, savepoints and inserts of several rows. 10,000 of them are compared by their transcripts, with who still holds or waits after every step, and so are 2,000 in which many sessions wait for the same rows. In those, a test that doesn't use the plain model checks that nobody loses a place in line. Another 2,000 are compared by the command's whole output, byte for byte, and its exit code, and 1,000 of those again with each of `--serial` and `--anomalies`. The plain model judges by running every order in full, and 5,000 more scripts, whose transactions mostly commit, are compared by their verdicts. Selects that skip locked rows have random scripts of their own: 3,000 are compared by their transcripts, 2,000 by their verdicts, and 500 by the whole output, with and without `--serial`. Without the plain model, 2,000 are checked to see that such a select jumps no line, and has its answer before the schedule's next step. The textbook anomalies are compared with their known results. The plain model follows this page too, and nothing has been compared with a running database.
+**Parsing, grouping and all of the report's wording are only tested.** Random scripts are run on a second, plain model. They have two tables, variables, totals, branches, savepoints and inserts of several rows. 10,000 of them are compared by their transcripts, with who still holds or waits after every step, and so are 2,000 in which many sessions wait for the same rows. In those, a test that doesn't use the plain model checks that nobody loses a place in line. Another 2,000 are compared by the command's whole output, byte for byte, and its exit code, and 1,000 of those again with each of `--serial` and `--anomalies`. The plain model judges by running every order in full, and 5,000 more scripts, whose transactions mostly commit, are compared by their verdicts. Selects that skip locked rows have random scripts of their own: 3,000 are compared by their transcripts, 2,000 by their verdicts, and 500 by the whole output, with and without `--serial`. Without the plain model, 2,000 are checked to see that such a select jumps no line, and has its answer before the schedule's next step. Inserts that wait for writes which are then undone have 2,000 scripts of their own, compared by their transcripts, and filters that can fail on any row have 3,000, compared by their verdicts. 300 scripts check that a judged report names every session that's left open, and 300 that line breaks make no difference. The textbook anomalies are compared with their known results. The plain model follows this page too, and nothing has been compared with a running database.
