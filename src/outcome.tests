@@ -68,7 +68,7 @@ test "a lost update needs a snapshot per statement" {
     .contains("b: read (10); error: write conflict on t[1]; rolled back |")
 }
 
-test "so do read skew and phantoms" {
+test "read skew and phantoms need a snapshot per statement" {
   turns = [
     "a: select n from t where id = 1",
     "b: update t set n = n + 5; insert into t values (3, 30); commit",
@@ -89,7 +89,7 @@ test "a delete that waits misses a row that only matches afterward" {
   expect play("transaction", turns).contains("b: error: write conflict on t[2]; rolled back |")
 }
 
-test "both kinds allow write skew" {
+test "both kinds of snapshot allow write skew" {
   turns = [
     "a: select sum(n) from t",
     "b: select sum(n) from t",

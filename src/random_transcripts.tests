@@ -1,7 +1,10 @@
+// Compares transcripts with the plain model's, on random schedules of random scripts.
 import random
+import ./machine { Machine }
 import ./model { World }
 import ./random_script { Plan, crowding_plan, random_plan, script_text, undoing_plan, worker_plan }
 import ./script_parser { parse_script }
+import ./transcript { ending_lines, event_lines }
 
 // Runs a random script in a random order on both, and returns the transcript.
 fn compare_with_model(seed: Int) -> List<Text> {
@@ -40,7 +43,7 @@ test "any schedule's transcript agrees with the plain model" (seed: Int) {
   _ = compare_with_model(seed)
 }
 
-test "so does one where many sessions wait for the same rows" {
+test "transcripts are the plain model's where many sessions wait for the same rows" {
   var lines = List<Text>()
   for seed in 0..2000 {
     var rng = random.new(seed)
@@ -53,7 +56,7 @@ test "so does one where many sessions wait for the same rows" {
   }
 }
 
-test "so does one where sessions skip locked rows" {
+test "transcripts are the plain model's where sessions skip locked rows" {
   set_time_limit(120s)
   var lines = List<Text>()
   for seed in 0..3000 {
@@ -77,7 +80,7 @@ test "so does one where sessions skip locked rows" {
   }
 }
 
-test "so does one where inserts wait for writes that are undone" {
+test "transcripts are the plain model's where inserts wait for writes that are undone" {
   set_time_limit(120s)
   var lines = List<Text>()
   for seed in 0..2000 {
@@ -91,7 +94,7 @@ test "so does one where inserts wait for writes that are undone" {
   }
 }
 
-test "the comparison reaches the rare cases" {
+test "the comparison of transcripts reaches the rare cases" {
   set_time_limit(120s)
   var lines = List<Text>()
   for seed in 0..10_000 { lines.append(compare_with_model(seed)) }
