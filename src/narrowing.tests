@@ -1,5 +1,6 @@
 // What judging costs. These tests count the bytes that are allocated, since that's repeatable.
 import sim
+import ./report { Judging, write_report }
 import ./script_parser { parse_script }
 
 // Four sessions each run the statement and leave their mark on row 1, and the last loses an update
