@@ -1,9 +1,14 @@
 import random
 import ./outcome { Outcome, outcome_of }
-import ./played { play, script_of }
 import ./random_script { crowding_plan, script_text }
 import ./schedules { enumerate }
 import ./script_parser { parse_script }
+import ./short_script { run_turns, script_of_turns }
+
+fn history_after(turns: [Str]) -> History {
+  script = script_of_turns("statement", turns)
+  history_of(run_turns(script))
+}
 
 test "a transaction counts just if it committed and had a query" {
   (statements, counts) = each(
@@ -15,28 +20,28 @@ test "a transaction counts just if it committed and had a query" {
     ("savepoint s; release other; select * from t; rollback to s; commit", false),
     ("select * from t", false),
   )
-  history = play(script_of("statement", ["a1: {statements}"]))
+  history = history_after(["a: {statements}"])
   expect history.sequences.map(sequence => sequence.size) == if counts { [1] } else { [] }
 }
 
 test "a session is left open just if its last transaction has begun a query" {
-  history = play(script_of("statement", [
-    "b1: delete from t where id = 1",
-    "a1: delete from t",
-    "c1: insert into t values (2, 0)",
-    "d1: select * from t; commit; savepoint s",
-    "e1: release s; select * from t",
-    "f1: select * from t; rollback",
-    "g1: savepoint s; select * from t; rollback to s",
-  ]))
+  history = history_after([
+    "b: delete from t where id = 1",
+    "a: delete from t",
+    "c: insert into t values (2, 0)",
+    "d: select * from t; commit; savepoint s",
+    "e: release s; select * from t",
+    "f: select * from t; rollback",
+    "g: savepoint s; select * from t; rollback to s",
+  ])
   expect history.left_open == [0, 1, 2, 6]
 }
 
 test "a query has the variables that it started with, even from a transaction that rolled back" {
-  history = play(script_of("statement", [
-    "a1: select n, id into @n, @id from t where id = 1; rollback",
-    "a2: select n + @n into @n from t where id = 2; commit",
-  ]))
+  history = history_after([
+    "a: select n, id into @n, @id from t where id = 1; rollback",
+    "a: select n + @n into @n from t where id = 2; commit",
+  ])
   expect history.sequences[0][0].operations is [:query(run)]
     and run.variables == Map.of_pairs([("@n", 10)])
 }

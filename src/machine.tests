@@ -2,20 +2,9 @@ import random
 import sim
 import ./random_script { crowding_plan, script_text, worker_plan }
 import ./script_parser { parse_script }
+import ./short_script { script_of }
 
 fn row_id(key: Int) -> RowId { RowId { table_id: 0, key } }
-
-// Each session is written as its steps, with "|" between them.
-fn script_of(isolation: Str, sessions: [Str]) -> Script {
-  var text = "table t (id, n) values (1, 10), (2, 20), (3, 30)\n"
-  for at, steps in sessions {
-    text += "session s{at} snapshot per {isolation} \{\n"
-    for index, step in steps.split('|').list() { text += "s{at}_{index}: {step}\n" }
-    text += "}\n"
-  }
-
-  parse_script(text)
-}
 
 // Takes a step, and returns whose statements ran and what became of each.
 fn Machine.play(edit self, session: SessionId) -> List<(SessionId, Effect)> {
@@ -25,8 +14,11 @@ fn Machine.play(edit self, session: SessionId) -> List<(SessionId, Effect)> {
 }
 
 fn read(n: Int) -> Effect { :replied(:rows([[n]]), [], []) }
+
 const updated: Effect = :replied(:updated(1), [], [])
+
 fn waits_for(holder: SessionId, key: Int) -> Effect { :waits(Wait { holder, row: row_id(key) }) }
+
 fn gives_way(first: SessionId, key: Int) -> Effect { :gives_way(first, row_id(key)) }
 
 test "a snapshot lasts for a statement or for a transaction" {

@@ -1,32 +1,33 @@
-import ./played { play, script_of }
+import ./history { history_of }
+import ./short_script { run_turns, script_of_turns }
 import ./tables { setup_tables }
 
 fn best_for(turns: [Str]) -> Trial {
-  script = script_of("statement", turns)
-  history = play(script)
+  script = script_of_turns("statement", turns)
+  history = history_of(run_turns(script))
   best_order(history, setup_tables(script.setup, history))
 }
 
 test "of the orders that agree, the first is chosen, and not the one that really ran" {
   trial = best_for([
-    "c1: update t set n = n + 1; commit",
-    "b1: select * from u; commit",
-    "a1: select * from t; commit",
+    "c: update t set n = n + 1; commit",
+    "b: select * from u; commit",
+    "a: select * from t; commit",
   ])
   expect trial == Trial { order: [1, 2, 0], agreed: 3, difference: none }
 }
 
 test "if nothing counts, the empty order agrees" {
-  expect best_for(["a1: delete from t"]) == Trial { order: [], agreed: 0, difference: none }
+  expect best_for(["a: delete from t"]) == Trial { order: [], agreed: 0, difference: none }
 }
 
 test "the closest order is the one with most queries before its difference, and is named in full" {
   trial = best_for([
-    "a1: select * from t",
-    "c1: select * from u; update t set n = 0; commit",
-    "a2: select * from t; commit",
-    "a3: select * from u; commit",
-    "b1: select * from u; commit",
+    "a: select * from t",
+    "c: select * from u; update t set n = 0; commit",
+    "a: select * from t; commit",
+    "a: select * from u; commit",
+    "b: select * from u; commit",
   ])
   expect trial.order == [1, 2, 0, 0] and trial.agreed == 3
   expect trial.difference is some(:query(mismatch)) and mismatch.step.index == 0
@@ -34,9 +35,9 @@ test "the closest order is the one with most queries before its difference, and 
 
 test "if every query agrees, the difference is in the first table that has one" {
   trial = best_for([
-    "a1: select n into @n from u",
-    "b1: update u set n = n + 5; commit",
-    "a2: update u set n = @n + 1; commit",
+    "a: select n into @n from u",
+    "b: update u set n = n + 5; commit",
+    "a: update u set n = @n + 1; commit",
   ])
   expect trial == Trial { order: [0, 1], agreed: 3, difference: :final_rows(1, [[1, 6]]) }
 }

@@ -1,29 +1,12 @@
 // The textbook anomalies, and which kind of snapshot allows each. The expected results are the
 // ones that are well known for read committed and snapshot isolation.
-import ./schedules { run_listed }
-import ./script_parser { parse_script }
+import ./short_script { run_turns, script_of_turns }
 
 // Runs turns such as "a: commit" in order, and returns the outcome without the steps' names.
-fn play(isolation: Str, turns: [Str]) -> Text {
-  var text = "table t (id, n) values (1, 10), (2, 20)\n"
-  for name in ["a", "b", "c"] {
-    var steps = ""
-    for at, turn in turns {
-      if turn.starts_with(name) { steps += "step{at}{turn[1..]}\n" }
-    }
-
-    if not steps.is_empty() {
-      text += "session {name} snapshot per {isolation} \{ {steps} }\n"
-    }
-  }
-
-  text += "schedule"
-  for at in 0..turns.size { text += " step{at}" }
-  script = parse_script(text)
-  (machine, refusal) = run_listed(script, script.schedules[0])
-  expect refusal is none
-  var outcome = outcome_of(machine).join(" | ")
-  for at in 0..turns.size { outcome = outcome.replace("step{at} ", "") }
+fn outcome_after(isolation: Str, turns: [Str]) -> Text {
+  script = script_of_turns(isolation, turns, "table t (id, n) values (1, 10), (2, 20)")
+  var outcome = outcome_of(run_turns(script)).join(" | ")
+  for step in script.schedules[0] { outcome = outcome.replace("{script.step(step).name} ", "") }
   outcome
 }
 
@@ -34,8 +17,8 @@ test "no dirty write" {
     "a: update t set n = 21 where id = 2; commit",
     "b: update t set n = 22 where id = 2; commit",
   ]
-  expect play("statement", turns).ends_with("final t: (1, 12), (2, 22)")
-  expect play("transaction", turns).ends_with("final t: (1, 11), (2, 21)")
+  expect outcome_after("statement", turns).ends_with("final t: (1, 12), (2, 22)")
+  expect outcome_after("transaction", turns).ends_with("final t: (1, 11), (2, 21)")
 }
 
 test "no read of an aborted or an intermediate write" {
@@ -47,8 +30,8 @@ test "no read of an aborted or an intermediate write" {
     "a: update t set n = 11 where id = 1; commit",
     "b: select n from t where id = 1",
   ]
-  expect play("statement", turns).contains("b: read (10); read (10); read (11) |")
-  expect play("transaction", turns).contains("b: read (10); read (10); read (10) |")
+  expect outcome_after("statement", turns).contains("b: read (10); read (10); read (11) |")
+  expect outcome_after("transaction", turns).contains("b: read (10); read (10); read (10) |")
 }
 
 test "a lost update needs a snapshot per statement" {
@@ -62,9 +45,9 @@ test "a lost update needs a snapshot per statement" {
     "a: commit",
     "b: commit",
   ]
-  expect play("statement", turns)
+  expect outcome_after("statement", turns)
     .ends_with("b: read (10); updated 1 row; committed | final t: (1, 11), (2, 20)")
-  expect play("transaction", turns)
+  expect outcome_after("transaction", turns)
     .contains("b: read (10); error: write conflict on t[1]; rolled back |")
 }
 
@@ -74,8 +57,8 @@ test "read skew and phantoms need a snapshot per statement" {
     "b: update t set n = n + 5; insert into t values (3, 30); commit",
     "a: select n from t where id > 1",
   ]
-  expect play("statement", turns).starts_with("a: read (10); read (25), (30) |")
-  expect play("transaction", turns).starts_with("a: read (10); read (20) |")
+  expect outcome_after("statement", turns).starts_with("a: read (10); read (25), (30) |")
+  expect outcome_after("transaction", turns).starts_with("a: read (10); read (20) |")
 }
 
 test "a delete that waits misses a row that only matches afterward" {
@@ -85,8 +68,9 @@ test "a delete that waits misses a row that only matches afterward" {
     "a: commit",
     "b: select * from t where n = 20; commit",
   ]
-  expect play("statement", turns).contains("b: deleted 0 rows; read (1, 20); committed |")
-  expect play("transaction", turns).contains("b: error: write conflict on t[2]; rolled back |")
+  expect outcome_after("statement", turns).contains("b: deleted 0 rows; read (1, 20); committed |")
+  expect outcome_after("transaction", turns)
+    .contains("b: error: write conflict on t[2]; rolled back |")
 }
 
 test "both kinds of snapshot allow write skew" {
@@ -96,7 +80,8 @@ test "both kinds of snapshot allow write skew" {
     "a: update t set n = n - 30 where id = 1; commit",
     "b: update t set n = n - 30 where id = 2; commit",
   ]
-  expect play(each("statement", "transaction"), turns).ends_with("final t: (1, -20), (2, -10)")
+  expect outcome_after(each("statement", "transaction"), turns)
+    .ends_with("final t: (1, -20), (2, -10)")
 }
 
 test "a snapshot per transaction allows the read-only anomaly" {
@@ -106,7 +91,7 @@ test "a snapshot per transaction allows the read-only anomaly" {
     "c: select * from t; commit",
     "a: update t set n = 0 where id = 1; commit",
   ]
-  expect play("transaction", turns)
+  expect outcome_after("transaction", turns)
     .ends_with("c: read (1, 10), (2, 25); committed | final t: (1, 0), (2, 25)")
 }
 
@@ -118,5 +103,5 @@ test "of two inserts of one key, the second waits to see how the first ends" {
     "b: insert into t values (3, 2)",
     "a: {ending}",
   ]
-  expect play(each("statement", "transaction"), turns).contains(expected)
+  expect outcome_after(each("statement", "transaction"), turns).contains(expected)
 }

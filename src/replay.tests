@@ -1,22 +1,24 @@
-import ./played { play, script_of }
+import ./history { history_of }
+import ./short_script { run_turns, script_of_turns }
 import ./tables { setup_tables }
 
 // Repeats session a's transaction, with these rows in t.
 fn replay_on(turns: [Str], rows: [Row]) -> Replay {
-  history = play(script_of("transaction", turns))
+  script = script_of_turns("transaction", turns)
+  history = history_of(run_turns(script))
   setup = Map.of(rows, row => (RowId { table_id: 0, key: row[0] }, row))
   replay(history.sequences[0][0], setup_tables(setup, history))
 }
 
 test "a transaction that gets the same results agrees, whatever it then writes" {
   turn =
-    "a1: update t set n = n + 1; delete from t where id = 2; insert into t values (3, 0); commit"
+    "a: update t set n = n + 1; delete from t where id = 2; insert into t values (3, 0); commit"
   expect replay_on([turn], [[2, 0], [7, 70]]) is :agrees(tables)
     and tables.tree(0).rows() == [[3, 0], [7, 71]]
 }
 
 test "a query has to agree even if it's later undone" {
-  turn = "a1: select count(*) from t; savepoint s; delete from t where n > 5; rollback to s; commit"
+  turn = "a: select count(*) from t; savepoint s; delete from t where n > 5; rollback to s; commit"
   expect replay_on([turn], [[1, 0], [2, 20]]) is :differs(mismatch)
     and mismatch.statement.text == "delete from t where n > 5"
     and mismatch.answer == :replied(:deleted(1))
@@ -24,7 +26,7 @@ test "a query has to agree even if it's later undone" {
 }
 
 test "an error has to be the same error, and its writes are undone" {
-  turn = "a1: savepoint s; insert into t values (5, 0), (1, 0), (2, 0); rollback to s; commit"
+  turn = "a: savepoint s; insert into t values (5, 0), (1, 0), (2, 0); rollback to s; commit"
   expect replay_on([turn], [[1, 9]]) is :agrees(tables) and tables.tree(0).rows() == [[1, 9]]
   expect replay_on([turn], [[2, 9]]) is :differs(mismatch)
     and mismatch.answer == :failed(:duplicate_key(RowId { table_id: 0, key: 2 }))
@@ -38,9 +40,9 @@ test "any kind of error can be recovered from, and a write conflict just happens
     "release other",
   )
   turns: List<Str> = [
-    "a1: savepoint s; delete from t where id = 2; savepoint s; release s",
-    "b1: update t set n = 0 where id = 1; commit",
-    "a2: {failing}; savepoint s; delete from t; rollback to s; commit",
+    "a: savepoint s; delete from t where id = 2; savepoint s; release s",
+    "b: update t set n = 0 where id = 1; commit",
+    "a: {failing}; savepoint s; delete from t; rollback to s; commit",
   ]
   expect replay_on(turns, [[1, 1], [2, 2]]) is :agrees(tables)
     and tables.tree(0).rows() == [[1, 1], [2, 2]]

@@ -2,15 +2,11 @@ import random
 import ./model { World }
 import ./random_script { random_plan, script_text }
 import ./script_parser { parse_script }
+import ./short_script { script_of }
 import ./transcript
 import ./wording
 
-fn two_sessions(first: Str, second: Str) -> Script {
-  parse_script(
-    "table t (id, n) values (1, 10) session ann snapshot per statement \{ {first} } "
-      + "session bob snapshot per statement \{ {second} }"
-  )
-}
+const one_row = "table t (id, n) values (1, 10)"
 
 fn enumerated(script: Script, limit: Limit) -> (List<Text>, Bool) {
   var found = List<Text>()
@@ -20,7 +16,7 @@ fn enumerated(script: Script, limit: Limit) -> (List<Text>, Bool) {
 }
 
 test "sessions that never wait have every interleaving, up to the limit" {
-  script = two_sessions("a1: commit a2: commit", "b1: commit b2: commit")
+  script = script_of("statement", ["commit | commit", "commit | commit"], one_row)
   all: List<Text> = [
     "a1 a2 b1 b2", "a1 b1 a2 b2", "a1 b1 b2 a2", "b1 a1 a2 b2", "b1 a1 b2 a2", "b1 b2 a1 a2",
   ]
@@ -29,18 +25,19 @@ test "sessions that never wait have every interleaving, up to the limit" {
 }
 
 test "a blocked session gets no turn" {
-  script = two_sessions("a1: update t set n = 1 a2: commit", "b1: update t set n = 2 b2: commit")
+  script =
+    script_of("statement", ["update t set n = 1 | commit", "update t set n = 2 | commit"], one_row)
   expect enumerated(script, 99).0 == ["a1 a2 b1 b2", "a1 b1 a2 b2", "b1 a1 b2 a2", "b1 b2 a1 a2"]
 }
 
 test "a schedule ends when all who are left wait for a session that never commits" {
-  script = two_sessions("a1: delete from t", "b1: update t set n = 2 b2: commit")
+  script = script_of("statement", ["delete from t", "update t set n = 2 | commit"], one_row)
   expect enumerated(script, 99).0 == ["a1 b1", "b1 a1 b2", "b1 b2 a1"]
 }
 
 test "every schedule starts from the setup rows" {
-  script =
-    two_sessions("a1: update t set n = n + 1 a2: commit", "b1: update t set n = n + 1 b2: commit")
+  steps = "update t set n = n + 1 | commit"
+  script = script_of("statement", [steps, steps], one_row)
   _ = enumerate(script, 99, machine => { expect machine.store.committed_rows(0) == [[1, 12]] })
 }
 
