@@ -1,6 +1,9 @@
 // When an insert waits, and when it fails.
 import server/scenarios
+import ./machine { Effect, Machine, play, row_id, updated, waits_for }
 import ./main { expect_report }
+import ./short_script { script_of }
+import ./store { SessionId }
 
 test "inserting a key that's only locked is a duplicate at once, and closes no circle"
     with scenarios {
@@ -175,4 +178,72 @@ test "a row that was never committed is no write conflict, but a deleted one is"
 
     """
   expect_report(script, expected)
+}
+
+test "an insert waits for a key's holder just if it has a pending write, even when it's resumed" {
+  lock = "select n from t where id = 1 for update"
+  write = "update t set n = n where id = 1"
+  (holding, is_pending) = each(
+    ("{lock}", false),
+    ("{lock}; update t set n = 0 where id = 2", false),
+    ("{lock}; savepoint s; {write}; rollback to s", false),
+    ("{write}", true),
+    ("{write}; {lock}", true),
+    ("{lock}; delete from t", true),
+  )
+  script = script_of(each("statement", "transaction"), [
+    holding,
+    "insert into t values (1, 0)",
+    "{write} | rollback",
+  ])
+  order: List<SessionId> = if each(true, false) { [0, 1] } else { [2, 0, 1, 2] }
+  var machine = Machine.new(script)
+  for session in order { _ = play(edit machine, session) }
+  expected: Effect = if is_pending {
+    waits_for(0, 1)
+  } else {
+    :failed(:duplicate_key(row_id(1)), [])
+  }
+
+  expect machine.events.last()?.effect == expected
+}
+
+test "an insert that waits is released when the write is undone, though the row stays locked" {
+  script = script_of("statement", [
+    "select n from t for update; savepoint s; delete from t where id = 1 | rollback to s | commit",
+    "insert into t values (1, 0)",
+  ])
+  var machine = Machine.new(script)
+  for session in [0, 1] { _ = play(edit machine, session) }
+  expect play(edit machine, 0)
+    == [(0, :rolled_back_to("s", [row_id(1)])), (1, :failed(:duplicate_key(row_id(1)), []))]
+  expect play(edit machine, 0) == [(0, :committed)]
+}
+
+test "an insert that finds a pending write again keeps its place in line" {
+  script = script_of("statement", [
+    "select n from t for update; savepoint s; delete from t | rollback to s; delete from t | commit",
+    "insert into t values (1, 0)",
+    "update t set n = 0 where id = 1",
+  ])
+  var machine = Machine.new(script)
+  for session in [0, 1, 2] { _ = play(edit machine, session) }
+  expect play(edit machine, 0)[2..] == [(1, waits_for(0, 1))]
+  expect play(edit machine, 0)[1..] == [(1, :replied(:inserted(1), [], [])), (2, waits_for(1, 1))]
+}
+
+test "a resumed insert reports a locked key from the middle of its line, and the rest keep their order" {
+  write = "update t set n = 0 where id = 1"
+  script = script_of("statement", [
+    "{write} | commit",
+    "select n from t where id = 1 for update | commit",
+    write,
+    "insert into t values (1, 0)",
+    write,
+  ])
+  var machine = Machine.new(script)
+  for session in 0..5 { _ = play(edit machine, session) }
+  expect play(edit machine, 0)[2..]
+    == [(2, waits_for(1, 1)), (3, :failed(:duplicate_key(row_id(1)), [])), (4, waits_for(1, 1))]
+  expect play(edit machine, 1) == [(1, :committed), (2, updated), (4, waits_for(2, 1))]
 }

@@ -1,6 +1,13 @@
 // Selects with `for update skip locked`, and their limits.
+import random
 import server/scenarios { run_command }
+import ./lines { check_lines }
+import ./machine { Effect, Machine, gives_way, play, row_id, updated }
 import ./main { expect_report, with_script }
+import ./random_script { script_text, worker_plan }
+import ./script_parser { parse_script }
+import ./short_script { script_of }
+import ./store { SessionId }
 
 test "skip locked skips what others have written or locked, and takes its own rows" with scenarios {
   script = """
@@ -283,4 +290,71 @@ test "a limit of 0 is a mistake in the script" with scenarios {
     result = run_command("-", input: script)
     expect result.exit_code == 2 and result.stdout == "" and result.stderr.contains("limit")
   })
+}
+
+test "skip locked gives way at a free row with a line, and then skips, takes or passes over it" {
+  (first_in_line, expected): (Str, Effect) = each(
+    ("update t set n = 21 where id = 2", :replied(:rows([[10], [30]]), [], [row_id(2)])),
+    ("update t set n = 21 where id = 2; commit", :replied(:rows([[10], [21], [30]]), [], [])),
+    ("delete from t where id = 2; commit", :replied(:rows([[10], [30]]), [row_id(2)], [])),
+  )
+  script = script_of("statement", [
+    "select n from t where id = 2 for update | commit; select n from t for update skip locked",
+    first_in_line,
+  ])
+  var machine = Machine.new(script)
+  for session in [0, 1] { _ = play(edit machine, session) }
+  turns = play(edit machine, 0)
+  expect turns[1] == (0, gives_way(1, 2)) and turns.last() == (0, expected)
+  expect machine.waits.by_waiter.is_empty()
+}
+
+test "skip locked can get a write conflict after it has given way" {
+  script = script_of("transaction", [
+    "select n from t where id = 1 for update | commit; select n from t for update skip locked",
+    "update t set n = 11 where id = 1; commit",
+  ])
+  var machine = Machine.new(script)
+  for session in [0, 1] { _ = play(edit machine, session) }
+  conflict = Effect.failed(:write_conflict(row_id(1)), [])
+  expect play(edit machine, 0)[1..]
+    == [(0, gives_way(1, 1)), (1, updated), (1, :committed), (0, conflict)]
+}
+
+test "a limit counts the rows taken before giving way, but not one that's passed over" {
+  script = script_of("statement", [
+    "insert into t values (4, 40), (5, 50); commit; select n from t where id = 2 for update "
+      + "| commit; select id from t where n > 0 for update skip locked limit 2",
+    "update t set n = 0 where id = 2; commit; delete from t where id = 3",
+  ])
+  var machine = Machine.new(script)
+  for session in [0, 1] { _ = play(edit machine, session) }
+  expect play(edit machine, 0).last() == (0, :replied(:rows([[1], [4]]), [row_id(2)], [row_id(3)]))
+  expect machine.store.held_by(0) == [row_id(1), row_id(4)]
+}
+
+test "skip locked jumps no line, and has its answer before the schedule's next step" {
+  var resumed = 0
+  for seed in 0..2000 {
+    var rng = random.new(seed)
+    plans = List.filled_by(4 + rng.below(5), _ => worker_plan(edit rng, 1 + rng.below(6)))
+    script = parse_script(script_text(plans))
+    var machine = Machine.new(script), unanswered = Set<SessionId>()
+    while rng.choice(machine.ready_sessions()) is some(session) {
+      before = machine.events.size
+      _ = play(edit machine, session)
+      for event in machine.events[before..] {
+        if not event.statement.text.contains("skip locked") { continue }
+        expect event.effect is not :waits(_) | :failed(:deadlock(_), _)
+        if unanswered.swap_remove(event.step.session) { resumed += 1 }
+        if event.effect is :gives_way(_, _) { unanswered.add(event.step.session) }
+      }
+
+      expect unanswered.is_empty()
+    }
+
+    _ = check_lines(machine.events)
+  }
+
+  expect resumed >= 100
 }
