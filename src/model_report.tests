@@ -3,24 +3,34 @@ import ./model { World }
 import ./model_verdict { expected_verdict, left_open }
 import ./random_script { Plan }
 
-// Whose turn each is.
-pub type Order = List<Size>
+// The session that takes each turn.
+pub type ModelSchedule = List<Size>
 
-// Returns each order that goes on until nobody can take a step, with earlier sessions first.
-pub fn all_orders(world: World) -> List<Order> {
+// Returns each schedule that goes on until nobody can take a step, with earlier sessions first.
+pub fn all_schedules(world: World) -> List<ModelSchedule> {
   if world.ready().is_empty() { return [[]] }
-  var orders = List<Order>()
+  var schedules = List<ModelSchedule>()
   for id in world.ready() {
     var next = copy world
     next.step(id)
-    for rest in all_orders(next) { orders.push([id] + rest) }
+    for rest in all_schedules(next) { schedules.push([id] + rest) }
   }
 
-  orders
+  schedules
 }
 
-pub fn step_names(order: [Size]) -> List<Text> {
-  List.filled_by(order.size, at => "s{order[at]}_{order[..at].count(id => id == order[at])}")
+// Returns the world that a possible schedule leaves.
+pub fn world_after(plans: [Plan], schedule: ModelSchedule) -> World {
+  var world = World.new(plans)
+  for id in schedule { world.step(id) }
+  world
+}
+
+pub fn step_names(schedule: ModelSchedule) -> List<Text> {
+  List.filled_by(
+    schedule.size,
+    at => "s{schedule[at]}_{schedule[..at].count(id => id == schedule[at])}",
+  )
 }
 
 type Group { outcome: List<Text>, verdict: List<Text>, open: List<Text>, titles: List<Text> }
@@ -31,12 +41,17 @@ fn Group.is_called(self, words: Str) -> Bool { @verdict.any(line => line.starts_
 pub data Expected { body: Text, outcome_count: Size, impossible_count: Size }
 
 // `judging` is "--serial", "--anomalies" or empty.
-pub fn expected_report(plans: [Plan], orders: [Order], transcripts: Str, judging: Str) -> Expected {
+pub fn expected_report(
+  plans: [Plan],
+  schedules: [ModelSchedule],
+  transcripts: Str,
+  judging: Str,
+) -> Expected {
   var body = "", groups = List<Group>(), impossible_count: Size = 0
-  for at, order in orders {
-    title = "Schedule {at + 1}: {step_names(order).join(" ")}"
+  for at, schedule in schedules {
+    title = "Schedule {at + 1}: {step_names(schedule).join(" ")}"
     var world = World.new(plans)
-    if play(edit world, order) is some(refusal) {
+    if follow(edit world, schedule) is some(refusal) {
       body += paragraph(title, world.transcript() + [refusal])
       impossible_count += 1
       continue
@@ -81,11 +96,11 @@ pub fn expected_report(plans: [Plan], orders: [Order], transcripts: Str, judging
   Expected { body, outcome_count: groups.size, impossible_count }
 }
 
-// If the order is impossible, this says why.
-fn play(edit world: World, order: Order) -> Text? {
-  for at, id in order {
+// If the schedule is impossible, this says why.
+fn follow(edit world: World, schedule: ModelSchedule) -> Text? {
+  for at, id in schedule {
     if world.wait_of(id) is some(wait) {
-      return "impossible: {step_names(order)[at]} can't run while s{id} {wait}"
+      return "impossible: {step_names(schedule)[at]} can't run while s{id} {wait}"
     }
 
     world.step(id)

@@ -3,7 +3,7 @@ import random
 import server/scenarios { CommandResult, run_command }
 import ./main { with_script }
 import ./model { World }
-import ./model_report { Order, all_orders, expected_report, step_names }
+import ./model_report { ModelSchedule, all_schedules, expected_report, step_names, world_after }
 import ./model_verdict { left_open }
 import ./random_script { random_plan, script_text }
 
@@ -17,14 +17,14 @@ fn compare_enumerated(seed: Int, judging: Str = "", skips: Bool = false) -> Text
     session_count,
     _ => random_plan(edit rng, 1 + rng.below(8 / session_count), skips),
   )
-  all = all_orders(World.new(plans))
+  all = all_schedules(World.new(plans))
   limit = max(1, [1 + rng.below(all.size), all.size - 1, all.size, 1000][rng.below(4)])
-  orders = all.first_items(limit)
+  schedules = all.first_items(limit)
   transcripts = random_transcripts(edit rng)
-  expected = expected_report(plans, orders, transcripts, judging)
+  expected = expected_report(plans, schedules, transcripts, judging)
 
   outcomes = expected.outcome_count.with_noun("outcome", "outcomes")
-  summary = "Enumerated {orders.size.with_noun("schedule", "schedules")}, "
+  summary = "Enumerated {schedules.size.with_noun("schedule", "schedules")}, "
     + if limit < all.size {
       "and stopped at the limit with more to run: {outcomes} so far.\n"
     } else {
@@ -41,20 +41,20 @@ fn compare_enumerated(seed: Int, judging: Str = "", skips: Bool = false) -> Text
 
 // Lists random schedules, which may stop early, repeat or be impossible. Returns the report.
 fn compare_listed(seed: Int, judging: Str = "", skips: Bool = false) -> Text {
-  var rng = random.new(seed), turns = Order(), orders = List<Order>()
+  var rng = random.new(seed), turns = ModelSchedule(), schedules = List<ModelSchedule>()
   plans = List.filled_by(2 + rng.below(3), _ => random_plan(edit rng, 1 + rng.below(6), skips))
   for id, plan in plans { turns.grow_by(plan.steps.size, id) }
   var text = script_text(plans)
   for _ in 0..=rng.below(20) {
     rng.shuffle(edit turns)
-    order = turns.first_items(1 + rng.below(2 * turns.size))
-    text += "schedule {step_names(order).join(" ")}\n"
-    orders.push(order)
+    schedule = turns.first_items(1 + rng.below(2 * turns.size))
+    text += "schedule {step_names(schedule).join(" ")}\n"
+    schedules.push(schedule)
   }
 
   transcripts = random_transcripts(edit rng)
-  expected = expected_report(plans, orders, transcripts, judging)
-  var summary = "Listed {orders.size.with_noun("schedule", "schedules")}: "
+  expected = expected_report(plans, schedules, transcripts, judging)
+  var summary = "Listed {schedules.size.with_noun("schedule", "schedules")}: "
     + expected.outcome_count.with_noun("outcome", "outcomes")
   if expected.impossible_count > 0 { summary += ", {expected.impossible_count} impossible" }
 
@@ -128,10 +128,8 @@ test "a judged report names just the sessions that any of its schedules leaves o
     for seed in 0..300 {
       var rng = random.new(seed), open = Set<Text>(), named = Set<Text>()
       plans = List.filled_by(2 + rng.below(2), _ => random_plan(edit rng, 1 + rng.below(2)))
-      for order in all_orders(World.new(plans)) {
-        var world = World.new(plans)
-        for id in order { world.step(id) }
-        open.extend(left_open(plans, world))
+      for schedule in all_schedules(World.new(plans)) {
+        open.extend(left_open(plans, world_after(plans, schedule)))
       }
 
       options = "{judging} --transcripts {random_transcripts(edit rng)}"

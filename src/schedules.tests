@@ -1,5 +1,6 @@
 import random
 import ./model { World }
+import ./model_report { ModelSchedule, all_schedules, world_after }
 import ./random_script { random_plan, script_text }
 import ./script_parser { parse_script }
 import ./short_script { script_of }
@@ -41,20 +42,11 @@ test "every schedule starts from the setup rows" {
   _ = enumerate(script, 99, machine => { expect machine.store.committed_rows(0) == [[1, 12]] })
 }
 
-fn model_schedules(world: World, so_far: List<Size>) -> List<(List<Size>, List<Text>)> {
-  if world.ready().is_empty() { return [(so_far, world.ending())] }
-  world.ready().flat_map(session => {
-    var next = copy world
-    next.step(session)
-    model_schedules(next, so_far + [session])
-  })
-}
-
 test "enumeration finds the plain model's schedules, and each can be listed" (seed: Int) {
   var rng = random.new(seed)
   plans = List.filled_by(3, _ => random_plan(edit rng, 1 + rng.below(2)))
   script = parse_script(script_text(plans))
-  var found = List<(List<Size>, List<Text>)>()
+  var found = List<(ModelSchedule, List<Text>)>()
   is_complete = enumerate(script, 90, machine => {
     found.push((machine.schedule.map(step => step.session), transcript.ending_lines(machine)))
     (alone, refusal) = run_listed(script, machine.schedule)
@@ -62,5 +54,6 @@ test "enumeration finds the plain model's schedules, and each can be listed" (se
   })
 
   expect is_complete
-  expect found == model_schedules(World.new(plans), [])
+  expected = all_schedules(World.new(plans))
+  expect found == expected.map(schedule => (schedule, world_after(plans, schedule).ending()))
 }
