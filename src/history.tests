@@ -1,6 +1,6 @@
 import random
 import ./outcome { Outcome, outcome_of }
-import ./random_script { crowding_plan, script_text }
+import ./random_script { random_plan, script_text }
 import ./schedules { enumerate }
 import ./script_parser { parse_script }
 import ./short_script { run_turns, script_of_turns }
@@ -49,7 +49,7 @@ test "a query has the variables that it started with, even from a transaction th
 test "schedules with the same outcome have the same history" (seed: Int) {
   set_time_limit(120s)
   var rng = random.new(seed), histories = Map<Outcome, History>()
-  script = parse_script(script_text(List.filled_by(3, _ => crowding_plan(edit rng, 2))))
+  script = parse_script(script_text(List.filled_by(3, _ => random_plan(edit rng, :crowding, 2))))
   _ = enumerate(script, 90, machine => {
     history = history_of(machine)
     expect histories.get_or_insert(outcome_of(machine), history) == history

@@ -101,7 +101,7 @@ test "a script gives the same report or message whichever line breaks it uses" w
     var reports = 0
     for seed in 0..300 {
       var rng = random.new(seed)
-      text = script_text(List.filled_by(2, _ => random_plan(edit rng, 2)))
+      text = script_text(List.filled_by(2, _ => random_plan(edit rng, :mixed, 2)))
       var words = text.replace(";", "").words().map(word => "{word}")
       if rng.chance(0.5) {
         words.insert(rng.below(words.size), mistakes[rng.below(mistakes.size)])

@@ -3,7 +3,7 @@ import random
 import server/scenarios
 import ./machine { Effect, Event, Machine, gives_way, play, read, row_id, updated, waits_for }
 import ./main { expect_report }
-import ./random_script { crowding_plan, script_text }
+import ./random_script { random_plan, script_text }
 import ./script_parser { parse_script }
 import ./short_script { script_of }
 import ./waits { Wait }
@@ -310,7 +310,8 @@ test "nobody gets a row ahead of a session that began to wait for it earlier" {
   var count = 0
   for seed in 0..2000 {
     var rng = random.new(seed)
-    plans = List.filled_by(4 + rng.below(5), _ => crowding_plan(edit rng, 1 + rng.below(6)))
+    plans =
+      List.filled_by(4 + rng.below(5), _ => random_plan(edit rng, :crowding, 1 + rng.below(6)))
     script = parse_script(script_text(plans))
     var machine = Machine.new(script)
     while rng.choice(machine.ready_sessions()) is some(session) { _ = play(edit machine, session) }

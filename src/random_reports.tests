@@ -5,17 +5,17 @@ import ./main { with_script }
 import ./model { World }
 import ./model_report { ModelSchedule, all_schedules, expected_report, step_names, world_after }
 import ./model_verdict { left_open }
-import ./random_script { random_plan, script_text }
+import ./random_script { Style, random_plan, script_text }
 
 fn random_transcripts(edit rng: random.Rng) -> Text { ["all", "first", "off"][rng.below(3)] }
 
 // Enumerates a random script, up to a limit that's often at its last schedule. Returns the report.
-fn compare_enumerated(seed: Int, judging: Str = "", skips: Bool = false) -> Text {
+fn compare_enumerated(seed: Int, judging: Str = "", style: Style = :mixed) -> Text {
   var rng = random.new(seed)
   session_count = 2 + rng.below(2)
   plans = List.filled_by(
     session_count,
-    _ => random_plan(edit rng, 1 + rng.below(8 / session_count), skips),
+    _ => random_plan(edit rng, style, 1 + rng.below(8 / session_count)),
   )
   all = all_schedules(World.new(plans))
   limit = max(1, [1 + rng.below(all.size), all.size - 1, all.size, 1000][rng.below(4)])
@@ -40,9 +40,9 @@ fn compare_enumerated(seed: Int, judging: Str = "", skips: Bool = false) -> Text
 }
 
 // Lists random schedules, which may stop early, repeat or be impossible. Returns the report.
-fn compare_listed(seed: Int, judging: Str = "", skips: Bool = false) -> Text {
+fn compare_listed(seed: Int, judging: Str = "", style: Style = :mixed) -> Text {
   var rng = random.new(seed), turns = ModelSchedule(), schedules = List<ModelSchedule>()
-  plans = List.filled_by(2 + rng.below(3), _ => random_plan(edit rng, 1 + rng.below(6), skips))
+  plans = List.filled_by(2 + rng.below(3), _ => random_plan(edit rng, style, 1 + rng.below(6)))
   for id, plan in plans { turns.grow_by(plan.steps.size, id) }
   var text = script_text(plans)
   for _ in 0..=rng.below(20) {
@@ -112,8 +112,8 @@ test "reports are the plain model's where selects skip locked rows" with scenari
   with_script("", () => {
     var reports = ""
     for seed in 0..250 {
-      reports += compare_enumerated(seed, judging, skips: true)
-      reports += compare_listed(seed, judging, skips: true)
+      reports += compare_enumerated(seed, judging, :mixed_skipping)
+      reports += compare_listed(seed, judging, :mixed_skipping)
     }
 
     expect reports.count("skips locked") >= 100
@@ -127,7 +127,7 @@ test "a judged report names just the sessions that any of its schedules leaves o
   with_script("", () => {
     for seed in 0..300 {
       var rng = random.new(seed), open = Set<Text>(), named = Set<Text>()
-      plans = List.filled_by(2 + rng.below(2), _ => random_plan(edit rng, 1 + rng.below(2)))
+      plans = List.filled_by(2 + rng.below(2), _ => random_plan(edit rng, :mixed, 1 + rng.below(2)))
       for schedule in all_schedules(World.new(plans)) {
         open.extend(left_open(plans, world_after(plans, schedule)))
       }

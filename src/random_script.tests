@@ -4,6 +4,7 @@ import random
 // The tables share their keys but not their columns. Neither their names nor their keys are in
 // order as text, and the setup rows aren't in order either.
 pub type Table = t | r
+
 const keys = [-1, 2, 9, 10]
 
 const setup =
@@ -30,6 +31,7 @@ pub data Rows { source: Table, filter: Filter }
 pub type Filter = key(Int) | even | at_least(Value) | every_row | dividing(pole: Int, key: Int)
 
 pub type Variable = x | y
+
 pub type Value = number(Int) | variable(Variable)
 
 // `totals` puts the count in x and the sum in y.
@@ -55,60 +57,53 @@ pub type Op =
 
 pub data Plan { has_one_snapshot: Bool, steps: List<List<Op>> }
 
-pub fn random_plan(edit rng: random.Rng, step_count: Size, skips: Bool = false) -> Plan {
-  var author = Author { rng: random.new(rng.below(1 << 62)), skips }
-  steps = List.filled_by(step_count, _ => author.block())
-  Plan { has_one_snapshot: rng.chance(0.5), steps }
+// What a session mostly does.
+type Habit =
+  | anything
+  | crowding    // Writes single rows of one table, so that lines form for them.
+  | working     // Also takes rows as a queue's worker does, so that skipping meets those lines.
+  | undoing     // Inserts keys, and undoes its writes to rows that it keeps locked.
+  | committing  // Has transactions of two steps, which mostly commit, even after an error.
+
+// The kinds of random session. With `skips`, any statement may be a select that skips locked rows,
+// and with `divides`, some filters can fail.
+pub table Style                | habit: Habit | skips: Bool | divides: Bool {
+  mixed                        | :anything    | false       | false
+  mixed_skipping               | :anything    | true        | false
+  crowding                     | :crowding    | false       | false
+  worker                       | :working     | false       | false
+  undoing                      | :undoing     | false       | false
+  committing                   | :committing  | false       | false
+  committing_skipping          | :committing  | true        | false
+  committing_dividing          | :committing  | false       | true
+  committing_skipping_dividing | :committing  | true        | true
 }
 
-// A session that mostly writes single rows of one table, so that lines form for them.
-pub fn crowding_plan(edit rng: random.Rng, step_count: Size) -> Plan {
-  var author = Author { rng: random.new(rng.below(1 << 62)) }
-  steps =
-    List.filled_by(step_count, _ => List.filled_by(1 + rng.below(3), _ => author.crowding_op()))
-  Plan { has_one_snapshot: rng.chance(0.2), steps }
-}
+pub const committing_styles: List<Style> = Style.all.filter(style => style.habit is :committing)
 
-// The same, but it also takes rows as a queue's worker does, so that skipping meets those lines.
-pub fn worker_plan(edit rng: random.Rng, step_count: Size) -> Plan {
-  var author = Author { rng: random.new(rng.below(1 << 62)) }
-  steps = List.filled_by(step_count, _ => List.filled_by(1 + rng.below(4), _ => author.worker_op()))
-  Plan { has_one_snapshot: rng.chance(0.2), steps }
-}
-
-// A session that inserts keys, and undoes its writes to rows that it keeps locked.
-pub fn undoing_plan(edit rng: random.Rng, step_count: Size) -> Plan {
-  var author = Author { rng: random.new(rng.below(1 << 62)) }
-  steps = List.filled_by(step_count, _ => author.undoing_block() + author.undoing_block())
-  Plan { has_one_snapshot: rng.chance(0.2), steps }
-}
-
-// A session whose transactions take two steps each, and mostly commit, even after an error.
-pub fn committing_plan(
-  edit rng: random.Rng,
-  transaction_count: Size,
-  skips: Bool = false,
-  divides: Bool = false,
-) -> Plan {
-  var author = Author { rng: random.new(rng.below(1 << 62)), skips, divides }
-  var steps = List<List<Op>>()
-  for _ in 0..transaction_count {
-    steps.push(author.recovering_block())
-    steps.push(author.recovering_block() + author.recovering_block() + [Op.commit])
+// `length` counts steps or, for a session that's committing, transactions.
+pub fn random_plan(edit rng: random.Rng, style: Style, length: Size) -> Plan {
+  var author = Author { rng: random.new(rng.below(1 << 62)), style }, steps = List<List<Op>>()
+  for _ in 0..length {
+    match style.habit {
+      :anything => steps.push(author.block())
+      :crowding => steps.push(List.filled_by(1 + rng.below(3), _ => author.crowding_op()))
+      :working => steps.push(List.filled_by(1 + rng.below(4), _ => author.worker_op()))
+      :undoing => steps.push(author.undoing_block() + author.undoing_block())
+      :committing => {
+        steps.push(author.recovering_block())
+        steps.push(author.recovering_block() + author.recovering_block() + [Op.commit])
+      }
+    }
   }
 
-  Plan { has_one_snapshot: rng.chance(0.5), steps }
+  // The other habits are about waiting, which a write conflict would often cut short.
+  one_snapshot_chance = if style.habit is :anything | :committing { 0.5 } else { 0.2 }
+  Plan { has_one_snapshot: rng.chance(one_snapshot_chance), steps }
 }
 
-// Writes one session. It only uses the variables that an earlier select has named. With `skips`,
-// some of its statements are selects that skip locked rows, and with `divides`, some filters can
-// fail.
-type Author {
-  rng: random.Rng,
-  skips: Bool = false,
-  divides: Bool = false,
-  named: List<Variable> = [],
-}
+// Writes one session. It only uses the variables that an earlier select has named.
+type Author { rng: random.Rng, style: Style, named: List<Variable> = [] }
 
 fn Author.block(edit self) -> List<Op> {
   if @rng.chance(0.5) { [@op()] } else { [@op(), @op()] }
@@ -119,7 +114,7 @@ fn Author.recovering_block(edit self) -> List<Op> {
 }
 
 fn Author.op(edit self) -> Op {
-  if @skips and @rng.chance(0.25) { return @skipping_select() }
+  if @style.skips and @rng.chance(0.25) { return @skipping_select() }
   match @rng.below(24) {
     0..=3 => :select(@rows(), @output(), :no_lock)
     4 => :select(@rows(), @output(), :for_update)
@@ -190,7 +185,7 @@ fn Author.value(edit self) -> Value {
 // One table is the busier, so that sessions often meet.
 fn Author.rows(edit self) -> Rows {
   filter: Filter = match @rng.below(7) {
-    0..=2 if @divides => :dividing(@rng.below(6), @key())
+    0..=2 if @style.divides => :dividing(@rng.below(6), @key())
     0 => :even
     1 => :every_row
     2 => :at_least(@value())

@@ -2,14 +2,14 @@
 import random
 import ./machine { Machine }
 import ./model { World }
-import ./random_script { Plan, crowding_plan, random_plan, script_text, undoing_plan, worker_plan }
+import ./random_script { Plan, random_plan, script_text }
 import ./script_parser { parse_script }
 import ./transcript { ending_lines, event_lines }
 
 // Runs a random script in a random order on both, and returns the transcript.
 fn compare_with_model(seed: Int) -> List<Text> {
   var rng = random.new(seed)
-  plans = List.filled_by(2 + rng.below(4), _ => random_plan(edit rng, 1 + rng.below(12)))
+  plans = List.filled_by(2 + rng.below(4), _ => random_plan(edit rng, :mixed, 1 + rng.below(12)))
   compare_plans(plans, edit rng)
 }
 
@@ -47,7 +47,8 @@ test "transcripts are the plain model's where many sessions wait for the same ro
   var lines = List<Text>()
   for seed in 0..2000 {
     var rng = random.new(seed)
-    plans = List.filled_by(4 + rng.below(5), _ => crowding_plan(edit rng, 1 + rng.below(6)))
+    plans =
+      List.filled_by(4 + rng.below(5), _ => random_plan(edit rng, :crowding, 1 + rng.below(6)))
     lines.append(compare_plans(plans, edit rng))
   }
 
@@ -61,7 +62,7 @@ test "transcripts are the plain model's where sessions skip locked rows" {
   var lines = List<Text>()
   for seed in 0..3000 {
     var rng = random.new(seed)
-    plans = List.filled_by(4 + rng.below(5), _ => worker_plan(edit rng, 1 + rng.below(6)))
+    plans = List.filled_by(4 + rng.below(5), _ => random_plan(edit rng, :worker, 1 + rng.below(6)))
     lines.extend(compare_plans(plans, edit rng).filter(line => line.contains("skip locked")))
   }
 
@@ -85,7 +86,7 @@ test "transcripts are the plain model's where inserts wait for writes that are u
   var lines = List<Text>()
   for seed in 0..2000 {
     var rng = random.new(seed)
-    plans = List.filled_by(2 + rng.below(4), _ => undoing_plan(edit rng, 1 + rng.below(5)))
+    plans = List.filled_by(2 + rng.below(4), _ => random_plan(edit rng, :undoing, 1 + rng.below(5)))
     lines.extend(compare_plans(plans, edit rng).filter(line => line.contains("(resumed) insert")))
   }
 

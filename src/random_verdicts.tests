@@ -4,16 +4,15 @@ import ./history { history_of }
 import ./machine { Machine }
 import ./model { World }
 import ./model_verdict { expected_verdict }
-import ./random_script { Op, committing_plan, script_text }
+import ./random_script { Style, committing_styles, random_plan, script_text }
 import ./script_parser { parse_script }
 import ./verdict { judge }
 
 // Judges a random schedule of a random script on both, and returns the verdict.
-fn compare_with_model(seed: Int, skips: Bool = false, divides: Bool = false) -> Text {
+fn compare_with_model(seed: Int, style: Style) -> Text {
   var rng = random.new(seed)
   count = 2 + rng.below(3)
-  plans =
-    List.filled_by(count, _ => committing_plan(edit rng, 1 + rng.below(6 / count), skips, divides))
+  plans = List.filled_by(count, _ => random_plan(edit rng, style, 1 + rng.below(6 / count)))
   script = parse_script(script_text(plans))
   var machine = Machine.new(script), world = World.new(plans)
   while rng.chance(0.97) and rng.choice(world.ready()) is some(session) {
@@ -27,13 +26,13 @@ fn compare_with_model(seed: Int, skips: Bool = false, divides: Bool = false) -> 
   lines.join(" | ")
 }
 
-test "any verdict is the plain model's" (seed: Int, skips: Bool, divides: Bool) {
-  _ = compare_with_model(seed, skips, divides)
+test "any verdict is the plain model's" (seed: Int) {
+  _ = compare_with_model(seed, each(committing_styles))
 }
 
 test "the comparison of verdicts reaches the rare cases" {
   set_time_limit(120s)
-  verdicts = List.filled_by(5000, seed => compare_with_model(seed))
+  verdicts = List.filled_by(5000, seed => compare_with_model(seed, :committing))
   expect verdicts.count(verdict => verdict.starts_with("anomaly")) >= 200
   for rare in [
     "no transactions",
@@ -53,7 +52,7 @@ test "the comparison of verdicts reaches the rare cases" {
 
 test "verdicts are the plain model's where selects skip locked rows" {
   set_time_limit(120s)
-  verdicts = List.filled_by(2000, seed => compare_with_model(seed, skips: true))
+  verdicts = List.filled_by(2000, seed => compare_with_model(seed, :committing_skipping))
   for rare in ["skip locked -> read", "limit 1 -> read", "limit 2 -> error: into needs one row"] {
     expect verdicts.any(verdict => verdict.contains(rare))
   }
@@ -61,7 +60,7 @@ test "verdicts are the plain model's where selects skip locked rows" {
 
 test "verdicts are the plain model's where a filter can fail on a row that it doesn't name" {
   set_time_limit(120s)
-  verdicts = List.filled_by(3000, seed => compare_with_model(seed, divides: true))
+  verdicts = List.filled_by(3000, seed => compare_with_model(seed, :committing_dividing))
   for rare in ["-> error: division by zero", "-> error: integer out of range", "gives: final t"] {
     expect verdicts.any(verdict => verdict.contains(rare))
   }
@@ -73,10 +72,10 @@ fn factorial(n: Int) -> i128 {
 
 test "a schedule in which no two transactions overlap is never an anomaly" {
   set_time_limit(120s)
-  skips = each(false, true)
+  style: Style = each(:committing, :committing_skipping)
   for seed in 0..2000 {
     var rng = random.new(seed)
-    var plans = List.filled_by(3, _ => committing_plan(edit rng, 1 + rng.below(3), skips))
+    var plans = List.filled_by(3, _ => random_plan(edit rng, style, 1 + rng.below(3)))
 
     // Every step now ends with a commit, so no transaction outlasts one.
     for edit plan in plans {

@@ -44,7 +44,7 @@ test "every schedule starts from the setup rows" {
 
 test "enumeration finds the plain model's schedules, and each can be listed" (seed: Int) {
   var rng = random.new(seed)
-  plans = List.filled_by(3, _ => random_plan(edit rng, 1 + rng.below(2)))
+  plans = List.filled_by(3, _ => random_plan(edit rng, :mixed, 1 + rng.below(2)))
   script = parse_script(script_text(plans))
   var found = List<(ModelSchedule, List<Text>)>()
   is_complete = enumerate(script, 90, machine => {

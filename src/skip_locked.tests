@@ -4,7 +4,7 @@ import server/scenarios { run_command }
 import ./lines { check_lines }
 import ./machine { Effect, Machine, gives_way, play, row_id, updated }
 import ./main { expect_report, with_script }
-import ./random_script { script_text, worker_plan }
+import ./random_script { random_plan, script_text }
 import ./script_parser { parse_script }
 import ./short_script { script_of }
 import ./store { SessionId }
@@ -337,7 +337,7 @@ test "skip locked jumps no line, and has its answer before the schedule's next s
   var resumed = 0
   for seed in 0..2000 {
     var rng = random.new(seed)
-    plans = List.filled_by(4 + rng.below(5), _ => worker_plan(edit rng, 1 + rng.below(6)))
+    plans = List.filled_by(4 + rng.below(5), _ => random_plan(edit rng, :worker, 1 + rng.below(6)))
     script = parse_script(script_text(plans))
     var machine = Machine.new(script), unanswered = Set<SessionId>()
     while rng.choice(machine.ready_sessions()) is some(session) {
