@@ -1,15 +1,7 @@
 #!/bin/sh
 # Has the built program, $PROGRAM, judge scripts whose tables are far larger than their queries need.
 set -eu
-
-# Prints a table named $1, with $2 rows.
-table() {
-  awk -v name="$1" -v rows="$2" 'BEGIN {
-    printf "table %s (id, n) values (1, 0)", name
-    for (i = 2; i <= rows; i++) printf ", (%d, 0)", i
-    print ""
-  }'
-}
+. "$(dirname "$0")/pieces.sh"
 
 # The largest of these takes a few seconds, and many minutes if each order goes through every row.
 judge() {
@@ -26,11 +18,9 @@ END
 # A table that no statement uses is declared first.
 for rows in 1000 10000; do
   {
-    table other "$rows"
-    table t 1
-    for s in 1 2 3 4 5 6 7; do
-      echo "session s$s snapshot per statement { a$s: update t set n = n * 10 + $s; commit }"
-    done
+    table 'other (id, n)' 1 "$rows"
+    table 't (id, n)' 1 1
+    seven_sessions
   } | judge
   expect_all_serializable 1,000
 done
@@ -38,7 +28,7 @@ done
 # Two sessions each run nine transactions on one key.
 for rows in 1000 3000; do
   {
-    table t "$rows"
+    table 't (id, n)' 1 "$rows"
     echo 'session a snapshot per statement {'
     for i in 1 2 3 4 5 6 7 8 9; do echo "a$i: update t set n = n + 1 where id = 1; commit"; done
     echo '} session b snapshot per statement {'
@@ -50,7 +40,7 @@ done
 
 # In one listed schedule, six sessions set row 1, and two more lose an update to row 2.
 {
-  table t 100000
+  table 't (id, n)' 1 100000
   for s in 1 2 3 4 5 6; do
     echo "session w$s snapshot per statement { a$s: update t set n = $s where id = 1; commit }"
   done

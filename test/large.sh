@@ -1,6 +1,7 @@
 #!/bin/sh
 # Runs scripts that are large in each direction through the built program, $PROGRAM.
 set -eu
+. "$(dirname "$0")/pieces.sh"
 
 expect_text() {
   grep -qF -- "$1" out || { echo "expected '$1', but the report ends: $(tail -n 3 out | cut -c 1-200)"; exit 1; }
@@ -20,12 +21,11 @@ expect_text 'Enumerated 34,650 schedules, which is all of them'
 [ "$(grep '^  Schedule' out | cut -d: -f2 | sort -u | wc -l)" -eq 34650 ]
 
 # Many rows.
-awk 'BEGIN {
-  printf "table t (id, n) values (0, 0)"
-  for (i = 1; i < 100000; i++) printf ", (%d, 0)", i
-  print "\nsession a snapshot per statement { a1: update t set n = n + 1  a2: commit }"
-  print "session b snapshot per statement { b1: update t set n = n + 1  b2: select sum(n) from t }"
-}' > rows
+{
+  table 't (id, n)' 0 99999
+  echo 'session a snapshot per statement { a1: update t set n = n + 1  a2: commit }'
+  echo 'session b snapshot per statement { b1: update t set n = n + 1  b2: select sum(n) from t }'
+} > rows
 "$PROGRAM" rows > out
 expect_text 'b2 read (200000)'
 
@@ -49,10 +49,9 @@ awk 'BEGIN {
 [ "$(grep -c 'final t: (0, 0), (1, 0)$' out)" -eq 2 ]
 
 # Many sessions, in one circle.
+table 't (id, n)' 0 499 > circle
 awk 'BEGIN {
   n = 500
-  printf "table t (id, n) values (0, 0)"
-  for (i = 1; i < n; i++) printf ", (%d, 0)", i
   for (i = 0; i < n; i++) {
     printf "\nsession s%d snapshot per statement { a%d: update t set n = 1 where id = %d", i, i, i
     printf " b%d: update t set n = 1 where id = %d; commit }", i, (i + 1) % n
@@ -60,7 +59,7 @@ awk 'BEGIN {
   printf "\nschedule"
   for (i = 0; i < n; i++) printf " a%d", i
   for (i = 0; i < n; i++) printf " b%d", i
-}' > circle
+}' >> circle
 "$PROGRAM" circle > out
 [ "$(grep -c -- '-> error: deadlock' out)" -eq 1 ]
 [ "$(grep -c -- '-> committed' out)" -eq 499 ]
@@ -113,22 +112,16 @@ judge_lost_update 100000
 expect_text 'not judged: more than 100,000 orders'
 
 # Many outcomes: each order of seven sessions leaves another value.
-awk 'BEGIN {
-  print "table t (id, n) values (1, 0)"
-  for (s = 1; s <= 7; s++) {
-    printf "session s%d snapshot per statement { a%d: update t set n = n * 10 + %d; commit }\n", s, s, s
-  }
-}' > outcomes
+{ table 't (id, n)' 1 1; seven_sessions; } > outcomes
 "$PROGRAM" outcomes --anomalies > out
 expect_text 'Serializable: 1,000. Anomalies: 0. Not judged: 0.'
 sed 's/+ 7; commit/&; select * from t/' outcomes | "$PROGRAM" - --anomalies > out
 expect_text 'Left open, and not counted, in 1,000 outcomes not shown: s7.'
 
 # A long queue: each of 1,000 workers takes a job, and skips those of the workers before it.
+table 'jobs (id, done)' 0 999 > queue
 awk 'BEGIN {
   n = 1000
-  printf "table jobs (id, done) values (0, 0)"
-  for (i = 1; i < n; i++) printf ", (%d, 0)", i
   for (i = 0; i < n; i++) {
     printf "\nsession s%d snapshot per statement {", i
     printf " a%d: select id into @job from jobs where done = 0 for update skip locked limit 1", i
@@ -137,7 +130,7 @@ awk 'BEGIN {
   printf "\nschedule"
   for (i = 0; i < n; i++) printf " a%d", i
   for (i = 0; i < n; i++) printf " b%d", i
-}' > queue
+}' >> queue
 "$PROGRAM" queue > out
 expect_text 'read (999); skips locked jobs[0], jobs[1], '
 expect_text '(998, 999), (999, 1000)'
@@ -145,7 +138,7 @@ expect_text '(998, 999), (999, 1000)'
 
 # Many rows, half of which are skipped.
 {
-  head -n 1 rows
+  table 't (id, n)' 0 99999
   echo 'session a snapshot per statement { a1: select count(*) from t for update skip locked limit 50000 }'
   echo 'session b snapshot per transaction { b1: select count(*), sum(id) from t for update skip locked; commit }'
   echo 'schedule a1 b1'
