@@ -80,6 +80,14 @@ test "a CR alone ends a comment, and keeps a rollback and a savepoint apart" wit
   expect_report("{script}\n".replace("\n", "\r"), expected, "--transcripts off")
 }
 
+test "a message counts each kind of line break as one line" with scenarios {
+  script = "table t (id)\r\n# a comment\r\rsession ann snapshot per statement \{\n  a1: comit }\r"
+  with_script("", () => {
+    result = run_command("-", input: script)
+    expect result.exit_code == 2 and result.stdout == "" and result.stderr.contains(":5:7: ")
+  })
+}
+
 // Ends each line with a break of any kind.
 fn with_mixed_breaks(lines: [Str], edit rng: random.Rng) -> Text {
   var text = ""

@@ -1,7 +1,9 @@
-// Snapshots, savepoints, branches and deadlocks, a step at a time. Waiting in line, inserts and
-// skip locked have files of their own, which use the helpers here.
+// Snapshots, savepoints, branches, errors and deadlocks. Waiting in line, inserts and skip locked
+// have files of their own, which use the helpers here.
 import random
 import sim
+import server/scenarios
+import ./main { expect_report }
 import ./short_script { script_of }
 
 pub fn row_id(key: Int) -> RowId { RowId { table_id: 0, key } }
@@ -53,6 +55,51 @@ test "a circle of three aborts the one that closes it, and not one that waits ou
   expect play(edit machine, 2) == [(2, :skipped), (2, :rolled_back([]))]
 }
 
+test "a deadlock names its whole circle, and the other members then finish in turn" with scenarios {
+  script = """
+    table t (id, n) values (1, 0), (2, 0), (3, 0)
+    session ann snapshot per statement \{
+      a1: update t set n = 1 where id = 1
+      a2: update t set n = 1 where id = 2; commit
+    }
+    session bob snapshot per statement \{
+      b1: update t set n = 2 where id = 2
+      b2: update t set n = 2 where id = 3; commit
+    }
+    session cy snapshot per statement \{
+      c1: update t set n = 3 where id = 3
+      c2: update t set n = 3 where id = 1; commit
+    }
+    schedule a1 b1 c1 a2 b2 c2
+    """
+  expected = """
+    Schedule 1: a1 b1 c1 a2 b2 c2
+      a1  ann  update t set n = 1 where id = 1 -> updated 1 row
+      b1  bob  update t set n = 2 where id = 2 -> updated 1 row
+      c1  cy   update t set n = 3 where id = 3 -> updated 1 row
+      a2  ann  update t set n = 1 where id = 2 -> waits for bob on t[2]
+      b2  bob  update t set n = 2 where id = 3 -> waits for cy on t[3]
+      c2  cy   update t set n = 3 where id = 1 -> error: deadlock (cy waits for ann, who waits for bob, who waits for cy); loses its writes to t[3]
+      c2  cy   commit -> rolled back
+      b2  bob  (resumed) update t set n = 2 where id = 3 -> updated 1 row
+      b2  bob  commit -> committed
+      a2  ann  (resumed) update t set n = 1 where id = 2 -> updated 1 row
+      a2  ann  commit -> committed
+      final t: (1, 1), (2, 1), (3, 2)
+
+    Outcome 1, from 1 schedule
+      ann: a1 updated 1 row; a2 updated 1 row; a2 committed
+      bob: b1 updated 1 row; b2 updated 1 row; b2 committed
+      cy: c1 updated 1 row; c2 error: deadlock; c2 rolled back
+      final t: (1, 1), (2, 1), (3, 2)
+      Schedule 1: a1 b1 c1 a2 b2 c2
+
+    Listed 1 schedule: 1 outcome.
+
+    """
+  expect_report(script, expected)
+}
+
 test "a rollback lets a transaction's waiting write through, and a commit makes it lose" {
   (ending, expected) =
     each(("rollback", updated), ("commit", Effect.failed(:write_conflict(row_id(1)), [])))
@@ -97,6 +144,45 @@ test "a savepoint's name means the newest one that hasn't been released" {
   expect play(edit machine, 0).last() == (0, :failed(:no_savepoint("s"), []))
 }
 
+test "releasing a savepoint uncovers an older one with its name, until none is left"
+    with scenarios {
+  script = """
+    table t (id, n) values (1, 0)
+    session ann snapshot per statement \{
+      a1: savepoint s; update t set n = 1; savepoint s; update t set n = 2; rollback to s; select n into @n from t
+      a2: release s; rollback to s; select n into @n from t
+      a3: if @n = 1 \{ rollback } else if @n = 0 \{ release s } else \{ commit }; rollback to s; commit
+    }
+    """
+  expected = """
+    Schedule 1: a1 a2 a3
+      a1  ann  savepoint s -> ok
+      a1  ann  update t set n = 1 -> updated 1 row
+      a1  ann  savepoint s -> ok
+      a1  ann  update t set n = 2 -> updated 1 row
+      a1  ann  rollback to s -> back at s; loses its writes to t[1]
+      a1  ann  select n into @n from t -> read (1)
+      a2  ann  release s -> ok
+      a2  ann  rollback to s -> back at s; loses its writes to t[1]
+      a2  ann  select n into @n from t -> read (0)
+      a3  ann  if @n = 1 -> false
+      a3  ann  if @n = 0 -> true
+      a3  ann  release s -> ok
+      a3  ann  rollback to s -> error: no savepoint s
+      a3  ann  commit -> rolled back
+      final t: (1, 0)
+
+    Outcome 1, from 1 schedule
+      ann: a1 updated 1 row; a1 updated 1 row; a1 back at s; a1 read (1); a2 back at s; a2 read (0); a3 error: no savepoint s; a3 rolled back
+      final t: (1, 0)
+      Schedule 1: a1 a2 a3
+
+    Enumerated 1 schedule, which is all of them: 1 outcome.
+
+    """
+  expect_report(script, expected)
+}
+
 test "a deadlock's victim loses its savepoints too" {
   set = "update t set n = 0 where id ="
   script =
@@ -139,6 +225,40 @@ test "a branch on a variable that was never set is a fault, and takes neither si
   var machine = Machine.new(script)
   _ = play(edit machine, 0)
   expect play(edit machine, 0) == [(0, :failed(:no_value("@n"), []))]
+}
+
+test "an overflow, a missing row and a variable with no value each fail the transaction"
+    with scenarios {
+  script = """
+    table t (id, n) values (1, -7)
+    session ann snapshot per statement \{
+      a1: select n / 2, n % 2 from t; select sum(n) from t where id = 9
+      a2: update t set n = 9223372036854775807; update t set n = n + 1; rollback
+      a3: select n into @x from t where id = 9; rollback; if @x = 0 \{ update t set n = 1 } else \{ update t set n = 2 }; commit
+    }
+    """
+  expected = """
+    Schedule 1: a1 a2 a3
+      a1  ann  select n / 2, n % 2 from t -> read (-3, -1)
+      a1  ann  select sum(n) from t where id = 9 -> read (0)
+      a2  ann  update t set n = 9223372036854775807 -> updated 1 row
+      a2  ann  update t set n = n + 1 -> error: integer out of range; loses its writes to t[1]
+      a2  ann  rollback -> rolled back
+      a3  ann  select n into @x from t where id = 9 -> error: into needs one row, but found 0
+      a3  ann  rollback -> rolled back
+      a3  ann  if @x = 0 -> error: @x has no value
+      a3  ann  commit -> rolled back
+      final t: (1, -7)
+
+    Outcome 1, from 1 schedule
+      ann: a1 read (-3, -1); a1 read (0); a2 updated 1 row; a2 error: integer out of range; a2 rolled back; a3 error: into needs one row, but found 0; a3 rolled back; a3 error: @x has no value; a3 rolled back
+      final t: (1, -7)
+      Schedule 1: a1 a2 a3
+
+    Enumerated 1 schedule, which is all of them: 1 outcome.
+
+    """
+  expect_report(script, expected)
 }
 
 test "a circle of any size whose members retry at once has one deadlock, and loses no work" {

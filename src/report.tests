@@ -37,6 +37,66 @@ test "a schedule that stops early says what it left" with scenarios {
   })
 }
 
+test "an enumerated schedule says who still holds, still waits and never ran" with scenarios {
+  script = """
+    table t (id, n) values (1, 0)
+    session ann snapshot per statement \{
+      a1: update t set n = 1
+    }
+    session bob snapshot per statement \{
+      b1: update t set n = 2
+      b2: commit
+    }
+    schedule a1
+    """
+  expected = """
+    Schedule 1: a1 b1
+      a1  ann  update t set n = 1 -> updated 1 row
+      b1  bob  update t set n = 2 -> waits for ann on t[1]
+      ann still holds t[1]
+      bob still waits for ann on t[1]
+      bob never ran b2
+      final t: (1, 0)
+
+    Schedule 2: b1 a1 b2
+      b1  bob  update t set n = 2 -> updated 1 row
+      a1  ann  update t set n = 1 -> waits for bob on t[1]
+      b2  bob  commit -> committed
+      a1  ann  (resumed) update t set n = 1 -> updated 1 row
+      ann still holds t[1]
+      final t: (1, 2)
+
+    Schedule 3: b1 b2 a1
+      b1  bob  update t set n = 2 -> updated 1 row
+      b2  bob  commit -> committed
+      a1  ann  update t set n = 1 -> updated 1 row
+      ann still holds t[1]
+      final t: (1, 2)
+
+    Outcome 1, from 1 schedule
+      ann: a1 updated 1 row
+      ann still holds t[1]
+      bob still waits for ann on t[1]
+      bob never ran b2
+      final t: (1, 0)
+      Schedule 1: a1 b1
+
+    Outcome 2, from 2 schedules
+      ann: a1 updated 1 row
+      bob: b1 updated 1 row; b2 committed
+      ann still holds t[1]
+      final t: (1, 2)
+      Schedule 2: b1 a1 b2
+      Schedule 3: b1 b2 a1
+
+    Enumerated 3 schedules, which is all of them: 2 outcomes.
+
+    """
+  with_script(script, () => {
+    expect run_command("script --enumerate --transcripts all") == CommandResult { stdout: expected }
+  })
+}
+
 test "a blocked session's step is refused, and later schedules still run" with scenarios {
   with_script(crossed + "schedule a1 b1 a2 a3 b2  schedule b1 b2 b3", () => {
     result = run_command("script")

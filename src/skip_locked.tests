@@ -321,6 +321,42 @@ test "skip locked can get a write conflict after it has given way" {
     == [(0, gives_way(1, 1)), (1, updated), (1, :committed), (0, conflict)]
 }
 
+test "a transcript shows skip locked giving way, and then its write conflict" with scenarios {
+  script = """
+    table t (id, n) values (1, 0), (2, 0)
+    session ann snapshot per transaction \{
+      a1: select * from t where id = 1 for update
+      a2: commit; select id from t where n = 0 for update skip locked limit 1; rollback
+    }
+    session bob snapshot per statement \{
+      b1: update t set n = 1 where id = 1; commit
+    }
+    schedule a1 b1 a2
+    """
+  expected = """
+    Schedule 1: a1 b1 a2
+      a1  ann  select * from t where id = 1 for update -> read (1, 0)
+      b1  bob  update t set n = 1 where id = 1 -> waits for ann on t[1]
+      a2  ann  commit -> committed
+      a2  ann  select id from t where n = 0 for update skip locked limit 1 -> gives way to bob on t[1]
+      b1  bob  (resumed) update t set n = 1 where id = 1 -> updated 1 row
+      b1  bob  commit -> committed
+      a2  ann  (resumed) select id from t where n = 0 for update skip locked limit 1 -> error: write conflict on t[1]
+      a2  ann  rollback -> rolled back
+      final t: (1, 1), (2, 0)
+
+    Outcome 1, from 1 schedule
+      ann: a1 read (1, 0); a2 committed; a2 error: write conflict on t[1]; a2 rolled back
+      bob: b1 updated 1 row; b1 committed
+      final t: (1, 1), (2, 0)
+      Schedule 1: a1 b1 a2
+
+    Listed 1 schedule: 1 outcome.
+
+    """
+  expect_report(script, expected)
+}
+
 test "a limit counts the rows taken before giving way, but not one that's passed over" {
   script = script_of("statement", [
     "insert into t values (4, 40), (5, 50); commit; select n from t where id = 2 for update "

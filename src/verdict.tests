@@ -112,6 +112,51 @@ test "a transaction that only reads counts, unless it's left open" with scenario
   expect_report(script, expected, "--serial --transcripts off")
 }
 
+test "a reader that rolls back isn't judged, and a row that it passes over isn't locked"
+    with scenarios {
+  script = """
+    table t (id, n) values (1, 10)
+    session ann snapshot per statement \{
+      a1: update t set n = 11
+      a2: commit
+    }
+    session bob snapshot per statement \{
+      b1: select * from t; select * from t where n = 10 for update
+      b2: select * from t; rollback
+    }
+    session cy snapshot per statement \{
+      c1: update t set n = 12; commit
+    }
+    schedule a1 b1 a2 c1 b2
+    """
+  expected = """
+    Schedule 1: a1 b1 a2 c1 b2
+      a1  ann  update t set n = 11 -> updated 1 row
+      b1  bob  select * from t -> read (1, 10)
+      b1  bob  select * from t where n = 10 for update -> waits for ann on t[1]
+      a2  ann  commit -> committed
+      b1  bob  (resumed) select * from t where n = 10 for update -> read no rows; passes over t[1]
+      c1  cy   update t set n = 12 -> updated 1 row
+      c1  cy   commit -> committed
+      b2  bob  select * from t -> read (1, 12)
+      b2  bob  rollback -> rolled back
+      final t: (1, 12)
+
+    Outcome 1, from 1 schedule
+      ann: a1 updated 1 row; a2 committed
+      bob: b1 read (1, 10); b1 read no rows; b2 read (1, 12); b2 rolled back
+      cy: c1 updated 1 row; c1 committed
+      final t: (1, 12)
+      serializable: ann (a2), cy (c1)
+      Schedule 1: a1 b1 a2 c1 b2
+
+    Serializable: 1. Anomalies: 0. Not judged: 0.
+    Listed 1 schedule: 1 outcome.
+
+    """
+  expect_report(script, expected, "--serial")
+}
+
 test "an order has to give the results that were later undone, errors too" with scenarios {
   script = """
     table t (id, n) values (1, 0)
@@ -246,6 +291,36 @@ test "in an order, a where that names one key can still fail on another row" wit
       final t: (1, 5), (2, 0)
       anomaly, closest to: a (a2), b (b1)
       which gives: b1 update t set n = 5 where 10 / n > 0 and id = 1 -> error: division by zero
+      Schedule 1: a1 b1 a2
+
+    Serializable: 0. Anomalies: 1. Not judged: 0.
+    Listed 1 schedule: 1 outcome.
+
+    """
+  expect_report(script, expected, "--serial --transcripts off")
+}
+
+test "a table that differs is shown whole, with the rows that no query matches" with scenarios {
+  script = """
+    table other (id, n) values (1, 5)
+    table t (id, n) values (3, 30), (2, 20), (-1, 10)
+    session ann snapshot per statement \{
+      a1: select n into @n from t where id = 2
+      a2: update t set n = @n + 1 where id = 2; commit
+    }
+    session bob snapshot per statement \{
+      b1: update t set n = n + 5 where id = 2; commit
+    }
+    schedule a1 b1 a2
+    """
+  expected = """
+    Outcome 1, from 1 schedule
+      ann: a1 read (20); a2 updated 1 row; a2 committed
+      bob: b1 updated 1 row; b1 committed
+      final other: (1, 5)
+      final t: (-1, 10), (2, 21), (3, 30)
+      anomaly, closest to: ann (a2), bob (b1)
+      which gives: final t: (-1, 10), (2, 26), (3, 30)
       Schedule 1: a1 b1 a2
 
     Serializable: 0. Anomalies: 1. Not judged: 0.
