@@ -197,6 +197,16 @@ pub fn Execution.advance(
   none
 }
 
+// An insert only waits to see what becomes of a pending write, since a lock can't change whether
+// its key is free. Any other query needs the row itself.
+pub fn Execution.is_blocked_by(self, wait: Wait, store: Store) -> Bool {
+  if @query.verb is :insert(_) {
+    store.is_written_by(wait.holder, wait.row)
+  } else {
+    store.is_held_by(wait.holder, wait.row)
+  }
+}
+
 // Decides whether a row may be taken now. It fails if waiting wouldn't help.
 fn Execution.wait_before(self, id: RowId, store: Store) -> Wait? {
   claim if succeeds and result is none { store.blocker(@view.session, id) is none }
@@ -216,13 +226,9 @@ fn Execution.wait_before(self, id: RowId, store: Store) -> Wait? {
         == (not is_in_doubt and store.visible(@view.session, id, store.now) is not none)
   }
 
-  blocker = store.blocker(@view.session, id)
+  wait = store.blocker(@view.session, id).map(holder => Wait { holder, row: id })
   if @query.verb is :insert(_) {
-    // Whether the key is free depends on what becomes of a pending write, but not of a lock.
-    if blocker is some(holder) and store.is_written_by(holder, id) {
-      return Wait { holder, row: id }
-    }
-
+    if wait is some(it) and @is_blocked_by(it, store) { return it }
     if store.read(@view.session, id, store.now) is not none { fail Fault.duplicate_key(id) }
   }
 
@@ -230,7 +236,7 @@ fn Execution.wait_before(self, id: RowId, store: Store) -> Wait? {
     fail Fault.write_conflict(id)
   }
 
-  Wait { holder: try blocker, row: id }
+  wait
 }
 
 // Writes or locks the row's newest version, and returns it. Others may have committed since the

@@ -47,13 +47,8 @@ type Progress {
   transaction: Transaction = Transaction {},
 }
 
-// An insert only waits to see what becomes of a pending write. Other queries need the row itself.
-fn Progress.is_blocked_by(self, wait: Wait, store: Store) -> Bool {
-  if @paused is some(execution) and execution.query.verb is :insert(_) {
-    store.is_written_by(wait.holder, wait.row)
-  } else {
-    store.is_held_by(wait.holder, wait.row)
-  }
+fn Progress.is_still_waiting(self, wait: Wait, store: Store) -> Bool {
+  @paused is some(execution) and execution.is_blocked_by(wait, store)
 }
 
 pub type Machine {
@@ -275,7 +270,7 @@ fn Machine.run_statement(edit self, session: SessionId) -> List<SessionId> {
     return []
   }
 
-  released = @waits.release((waiter, wait) => not @sessions[waiter].is_blocked_by(wait, @store))
+  released = @waits.release((waiter, wait) => not @sessions[waiter].is_still_waiting(wait, @store))
   prove every waiter in released {
     (old @waits.by_waiter).get(waiter)?.holder == session and effect.can_free_rows()
   }
