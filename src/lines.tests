@@ -265,6 +265,18 @@ test "a session that has to wait again for the same row keeps its place in line"
   expect play(edit machine, 1) == [(1, :committed), (3, updated), (2, waits_for(3, 1))]
 }
 
+test "released sessions run in the order that they joined their lines, even for different rows" {
+  set = "update t set n = 0 where id ="
+  script =
+    script_of("statement", ["{set} 2 | commit", "{set} 1; {set} 2 | commit", "{set} 2", "{set} 1"])
+  var machine = Machine.new(script)
+  for session in [0, 1, 2, 3] { _ = play(edit machine, session) }
+
+  // Session 2 waits again, so its wait is newer than that of 3, though its place in line is older.
+  expect play(edit machine, 0) == [(0, :committed), (1, updated), (2, waits_for(1, 2))]
+  expect play(edit machine, 1) == [(1, :committed), (2, updated), (3, updated)]
+}
+
 // Only a select that gets a result says which rows it skipped.
 fn may_have_skipped(event: Event, row: RowId) -> Bool {
   if event.effect is :replied(_, _, skipped) { return skipped.has(row) }

@@ -92,7 +92,8 @@ pub fn Waits.add(edit self, waiter: SessionId, wait: Wait) -> List<SessionId>? {
   none
 }
 
-// Ends the waits that are over, and returns their sessions.
+// Ends the waits that are over, and returns their sessions. `Lines` decides which of those runs
+// first.
 pub fn Waits.release(edit self, is_over: pure fn(SessionId, Wait) -> Bool) -> List<SessionId> {
   claim every waiter, wait in old @by_waiter {
     @by_waiter.get(waiter) == if is_over(waiter, wait) { none } else { wait }
@@ -100,16 +101,12 @@ pub fn Waits.release(edit self, is_over: pure fn(SessionId, Wait) -> Bool) -> Li
 
   claim every waiter, _ in @by_waiter { (old @by_waiter).has(waiter) }
 
-  // It returns just the sessions whose waits are over, once each, in the order that they were kept.
+  // It returns just the sessions whose waits are over, once each.
   claim every session: SessionId {
     result.has(session) == ((old @by_waiter).get(session) is some(wait) and is_over(session, wait))
   }
 
   claim has_no_repeats(result)
-  claim result
-    == (old @by_waiter).entry_list()
-      .filter(entry => is_over(entry.key, entry.value))
-      .map(entry => entry.key)
 
   released =
     @by_waiter.filter_map((waiter, wait) => if is_over(waiter, wait) { waiter } else { none })

@@ -9,11 +9,11 @@ test "the wait that would close a circle is refused, and the others stay" {
   expect waits.by_waiter.keys() == [0, 3, 1]
 }
 
-test "sessions are released in the order that they began to wait" {
+test "a release ends just the waits that are over" {
   var waits = Waits.new(4)
   _ = waits.add(3, on(0))
   _ = waits.add(2, on(0, key: 2))
   _ = waits.add(1, on(0))
-  expect waits.release((_, wait) => wait.row.key == 1) == [3, 1]
+  expect waits.release((_, wait) => wait.row.key == 1).sorted() == [1, 3]
   expect waits.by_waiter.keys() == [2]
 }
