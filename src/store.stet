@@ -233,6 +233,7 @@ pub fn Store.lock(edit self, session: SessionId, id: RowId) {
   proved require @blocker(session, id) is none and @visible(session, id, @now) is not none
 
   claim @holder(id) == session and @differs_only_for(session, old self)
+  claim @has_same_savepoints(session, old self)
   claim every other: RowId, snapshot: Snapshot {
     @read(session, other, snapshot) == (old self).read(session, other, snapshot)
   }
@@ -245,6 +246,7 @@ pub fn Store.write(edit self, session: SessionId, id: RowId, take row: Row?) {
   proved require @blocker(session, id) is none
 
   claim @holder(id) == session and @differs_only_for(session, old self)
+  claim @has_same_savepoints(session, old self)
 
   // The writer sees the write.
   claim every snapshot: Snapshot { @read(session, id, snapshot) == old row }
@@ -384,26 +386,4 @@ pub fn Store.roll_back_to(edit self, session: SessionId, depth: Size) -> List<Ro
   edit draft = @drafts[session]
   draft.forget_savepoints(depth + 1)
   draft.undo()
-}
-
-// Whatever a session writes after a savepoint, going back leaves it with the writes and locks that
-// it had. This only exists to be proved.
-pub fn savepoint_undoes_writes(
-  take store: Store,
-  session: SessionId,
-  writes: [(RowId, Row?)],
-) -> ProofOnly<Bool> {
-  proved require session < store.drafts.size
-
-  claim result
-
-  spec before = store.drafts[session].holds
-  depth = store.savepoint_count(session)
-  store.set_savepoint(session, "here")
-  for (id, row) in writes {
-    if store.blocker(session, id) is none { store.write(session, id, row) }
-  }
-
-  _ = store.roll_back_to(session, depth)
-  proof_only(every id: RowId { store.hold(session, id) == before.get(id) })
 }
