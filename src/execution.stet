@@ -29,10 +29,10 @@ pub type Execution {
   // Targets that had been deleted, or no longer matched, when their turn came.
   pub readonly passed_over: List<RowId> = [],
   // Targets that another session held when their turn came, if the query skips those.
-  pub readonly skipped: List<RowId> = [],
+  pub readonly skipped_rows: List<RowId> = [],
 }
   claim @query.is_plain_select() or @taken_ids.size == @taken.size
-  claim @next == @taken.size + @passed_over.size + @skipped.size
+  claim @next == @taken.size + @passed_over.size + @skipped_rows.size
 
   // It takes no more rows than its limit.
   claim if @query.verb is :select(select) and select.locking is :skip_locked(some(limit)) {
@@ -147,8 +147,8 @@ pub fn Execution.advance(
   }
 
   // It only skips a row if it's asked to, and another session holds that row.
-  claim every id in @skipped {
-    (old @skipped).has(id)
+  claim every id in @skipped_rows {
+    (old @skipped_rows).has(id)
       or (@query.skips_locked() and (old store).blocker(@view.session, id) is not none)
   }
 
@@ -180,7 +180,7 @@ pub fn Execution.advance(
       @taken.push(target)
     } else if @wait_before(id, store) is some(wait) {
       if not @query.skips_locked() { return :held(wait) }
-      @skipped.push(id)
+      @skipped_rows.push(id)
     } else if not store.is_held_by(@view.session, id)
         and lines.first_ahead_of(@view.session, id) is some(first) {
       return :line(first, id)

@@ -106,7 +106,7 @@ fn SessionLog.add(edit self, event: Event) {
 
       @has_begun_query = false
     }
-    :skipped | :branched(_) => {}
+    :skipped_statement | :branched(_) => {}
   }
 }
 

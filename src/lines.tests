@@ -279,7 +279,7 @@ test "released sessions run in the order that they joined their lines, even for 
 
 // Only a select that gets a result says which rows it skipped.
 fn may_have_skipped(event: Event, row: RowId) -> Bool {
-  if event.effect is :replied(_, _, skipped) { return skipped.has(row) }
+  if event.effect is :replied(_, _, skipped_rows) { return skipped_rows.has(row) }
   event.statement.text.contains("skip locked")
 }
 

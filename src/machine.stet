@@ -11,11 +11,11 @@ import ./waits { Wait, Waits }
 part machine_terms
 
 pub type Effect =
-  | replied(Reply, passed_over: List<RowId>, skipped: List<RowId>)
+  | replied(Reply, passed_over: List<RowId>, skipped_rows: List<RowId>)
   | waits(Wait)
   | gives_way(first: SessionId, row: RowId)
   | failed(Fault, lost: List<RowId>)
-  | skipped
+  | skipped_statement  // Its transaction had failed.
   | committed
   | rolled_back(lost: List<RowId>)
   | rolled_back_to(savepoint: Text, lost: List<RowId>)
@@ -34,8 +34,8 @@ fn Effect.needed_row(self) -> RowId? {
 // One statement's turn. One that waits or gives way has another each time that it's resumed.
 pub data Event { step: StepId, statement: Frozen<Statement>, is_resumed: Bool, effect: Effect }
 
-// A transaction starts with the first statement after the last one ended.
-type Transaction { first_snapshot: Snapshot? = none, has_failed: Bool = false }
+// The state of a session's current transaction, which starts as soon as the last one has ended.
+type TransactionState { first_snapshot: Snapshot? = none, has_failed: Bool = false }
 
 type Progress {
   steps_started: Size = 0,
@@ -44,7 +44,7 @@ type Progress {
   // How far that statement had got, if it had to wait or give way.
   paused: Execution? = none,
   variables: Variables = Map(),
-  transaction: Transaction = Transaction {},
+  transaction: TransactionState = TransactionState {},
 }
 
 fn Progress.is_still_waiting(self, wait: Wait, store: Store) -> Bool {
@@ -356,18 +356,18 @@ fn Machine.perform(edit self, session: SessionId, statement: Statement) -> Effec
       and (fails or statement.action is not :commit | :rollback | :rollback_to(_)) {
     @sessions[session].transaction.has_failed
       and identical(@store, old @store)
-      and (fails or result is :skipped | :branched(_))
+      and (fails or result is :skipped_statement | :branched(_))
   }
 
   has_failed = @sessions[session].transaction.has_failed
   match statement.action {
     :commit if not has_failed => {
-      @sessions[session].transaction = Transaction {}
+      @sessions[session].transaction = TransactionState {}
       @store.commit(session)
       :committed
     }
     :commit | :rollback => {
-      @sessions[session].transaction = Transaction {}
+      @sessions[session].transaction = TransactionState {}
       :rolled_back(@store.roll_back(session))
     }
     :rollback_to(name) => {
@@ -381,7 +381,7 @@ fn Machine.perform(edit self, session: SessionId, statement: Statement) -> Effec
       progress.todo.append(if holds { if_true.reversed() } else { if_false.reversed() })
       :branched(holds)
     }
-    _ if has_failed => :skipped
+    _ if has_failed => :skipped_statement
     :query(query) => @perform_query(session, query)
     :savepoint(name) => {
       @store.set_savepoint(session, name)
@@ -442,12 +442,12 @@ fn Machine.perform_query(edit self, session: SessionId, query: Frozen<Query>) ->
       }
   }
 
-  view = @view(session)
+  view = @take_snapshot(session)
   edit progress = @sessions[session]
   var execution = progress.paused.take() else Execution.new(query, view, @store, progress.variables)
   obstacle = execution.advance(edit @store, @lines, progress.variables) else {
     reply = execution.finish(edit progress.variables)
-    return :replied(reply, execution.passed_over, execution.skipped)
+    return :replied(reply, execution.passed_over, execution.skipped_rows)
   }
 
   if obstacle is :held(wait) and @waits.add(session, wait) is some(circle) {
@@ -471,8 +471,9 @@ spec fn Machine.due_view(self, session: SessionId) -> View {
   View { session, isolation, snapshot: @store.now }
 }
 
-// Returns what a query that starts now would see.
-fn Machine.view(edit self, session: SessionId) -> View {
+// Returns what a query that starts now sees. The first query's snapshot is kept for its
+// transaction.
+fn Machine.take_snapshot(edit self, session: SessionId) -> View {
   claim result == (old self).due_view(session)
 
   edit transaction = @sessions[session].transaction
@@ -495,7 +496,7 @@ fn Machine.fail_with(edit self, session: SessionId, fault: Fault) -> Effect {
     and @store.has_lost(session, lost, old @store)
   claim @store.differs_only_for(session, old @store)
   claim @sessions[session].transaction
-    == Transaction { ..(old @sessions)[session].transaction, has_failed: true }
+    == TransactionState { ..(old @sessions)[session].transaction, has_failed: true }
   spec count = (old @store).savepoint_count(session)
   claim if fault is :deadlock(_) or count == 0 {
     @is_aborted(session)

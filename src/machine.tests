@@ -52,7 +52,7 @@ test "a circle of three aborts the one that closes it, and not one that waits ou
   for session in [0, 1, 2, 3, 0, 1] { _ = play(edit machine, session) }
   expect play(edit machine, 2) == [(2, :failed(:deadlock([0, 1, 2]), [row_id(3)])), (1, updated)]
   expect machine.waits.by_waiter.keys() == [3, 0]
-  expect play(edit machine, 2) == [(2, :skipped), (2, :rolled_back([]))]
+  expect play(edit machine, 2) == [(2, :skipped_statement), (2, :rolled_back([]))]
 }
 
 test "a deadlock names its whole circle, and the other members then finish in turn" with scenarios {
@@ -129,7 +129,7 @@ test "a fault undoes only the work since the latest savepoint, and going back re
   _ = play(edit machine, 0)
   expect play(edit machine, 0) == [(0, :failed(:division_by_zero, [row_id(1), row_id(2)]))]
   expect play(edit machine, 0)
-    == [(0, :skipped), (0, :rolled_back_to("s", [])), (0, read(61)), (0, :committed)]
+    == [(0, :skipped_statement), (0, :rolled_back_to("s", [])), (0, read(61)), (0, :committed)]
 }
 
 test "a savepoint's name means the newest one that hasn't been released" {

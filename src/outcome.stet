@@ -34,6 +34,6 @@ fn result_of(script: Script, effect: Effect) -> Text? {
     :committed => "committed"
     :rolled_back(_) => "rolled back"
     :rolled_back_to(savepoint, _) => "back at {savepoint}"
-    :waits(_) | :gives_way(_, _) | :skipped | :branched(_) | :done => none
+    :waits(_) | :gives_way(_, _) | :skipped_statement | :branched(_) | :done => none
   }
 }

@@ -13,7 +13,8 @@ pub data Script {
 
 pub data Session { name: Text, isolation: Isolation, steps: List<Step> }
 
-// What a session does in one turn. Others only get to run partway through it if it has to wait.
+// What a session does in one turn. Others only get to run partway through it if it has to wait or
+// give way.
 pub data Step { name: Text, statements: Block }
 
 pub type Block = List<Frozen<Statement>>

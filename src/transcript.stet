@@ -23,14 +23,14 @@ pub fn event_lines(machine: Machine) -> List<Text> {
 
 fn describe(script: Script, effect: Effect) -> Text {
   match effect {
-    :replied(reply, passed_over, skipped) => wording.reply(reply)
+    :replied(reply, passed_over, skipped_rows) => wording.reply(reply)
       + aside(script, "passes over", passed_over)
-      + aside(script, "skips locked", skipped)
+      + aside(script, "skips locked", skipped_rows)
     :waits(wait) => "waits {wording.wait(script, wait)}"
     :gives_way(first, row) =>
       "gives way to {script.sessions[first].name} on {wording.row_id(script, row)}"
     :failed(fault, lost) => "error: {wording.fault(script, fault)}{losses(script, lost)}"
-    :skipped => "skipped, as the transaction has failed"
+    :skipped_statement => "skipped, as the transaction has failed"
     :branched(holds) => "{holds}"
     :done => "ok"
     :committed => "committed"
