@@ -186,18 +186,34 @@ fn Machine.run_statement(edit self, session: SessionId) -> List<SessionId> {
   proved require session < @sessions.size and @is_consistent()
 
   claim @is_consistent() and @leaves_others(session, old self)
+
+  // It records one event, which the other claims go by.
   claim @events.last() is some(event)
     and event.step.session == session
     and identical(@events, old @events + [event])
 
+  // Nothing is published unless the transcript is to say "committed".
+  claim if @last_event().effect is not :committed { @store.differs_only_for(session, old @store) }
+
+  // A transaction keeps its snapshot until it ends, even through a fault.
+  claim if (old @sessions)[session].transaction.first_snapshot is some(snapshot)
+      and @last_event().statement.action is not :commit | :rollback {
+    @sessions[session].transaction.first_snapshot == snapshot
+  }
+
   // A session is in line from when it waits or gives way, until its statement gets past that row.
-  claim match @events[@events.size - 1].effect {
+  claim match @last_event().effect {
     :waits(wait) => @lines.has_lined_up(session, wait.row, old @lines)
     :gives_way(_, row) => @lines.has_lined_up(session, row, old @lines)
     else => @lines.row_of(session) is none
   }
 
   claim has_jumped_no_line(session, old @lines, old @store, @store)
+
+  // No other session begins to wait.
+  claim every waiter, _ in @waits.by_waiter {
+    waiter == session or (old @waits.by_waiter).has(waiter)
+  }
 
   // A wait ends just when its cause does, and those sessions are the ones returned.
   claim every waiter, wait in old @waits.by_waiter {
@@ -206,49 +222,33 @@ fn Machine.run_statement(edit self, session: SessionId) -> List<SessionId> {
       and @waits.by_waiter.get(waiter) == if is_freed { none } else { wait }
   }
 
-  claim has_no_repeats(result)
+  // Each was waiting for this session, which has committed, rolled back or failed.
+  claim every waiter in result {
+    (old @waits.by_waiter).get(waiter)?.holder == session and @last_event().effect.can_free_rows()
+  }
 
-  // They come in the order of their places in line.
+  // They come once each, in the order of their places in line.
+  claim has_no_repeats(result)
   claim every later in 0..result.size {
     every earlier in 0..later {
       @lines.number(result[earlier]) <= @lines.number(result[later])
     }
   }
 
-  claim every waiter in result {
-    (old @waits.by_waiter).get(waiter)?.holder == session
-      and @events[@events.size - 1].effect.can_free_rows()
-  }
-
-  claim every waiter, _ in @waits.by_waiter {
-    waiter == session or (old @waits.by_waiter).has(waiter)
-  }
-
   // A deadlock aborts the session that would close the circle, and the others keep their work.
-  claim if @events[@events.size - 1].effect is :failed(:deadlock(circle), _) {
+  claim if @last_event().effect is :failed(:deadlock(circle), _) {
     (old self).leads_back_to(session, circle) and @is_aborted(session)
   }
 
-  // A select that skips locked rows never leaves its session blocked, and never gets a deadlock.
-  claim if @events[@events.size - 1].statement.action is :query(query) and query.skips_locked() {
-    not @waits.by_waiter.has(session)
-      and @events[@events.size - 1].effect is not :waits(_) | :failed(:deadlock(_), _)
-  }
-
-  // Nothing is published unless the transcript is to say "committed".
-  claim if @events[@events.size - 1].effect is not :committed {
-    @store.differs_only_for(session, old @store)
-  }
-
-  // A transaction keeps its snapshot until it ends, even through a fault.
-  claim if (old @sessions)[session].transaction.first_snapshot is some(snapshot)
-      and @events[@events.size - 1].statement.action is not :commit | :rollback {
-    @sessions[session].transaction.first_snapshot == snapshot
-  }
-
   // The circle is then broken, since the member that waited for the victim is released.
-  claim if @events[@events.size - 1].effect is :failed(:deadlock(circle), _) {
+  claim if @last_event().effect is :failed(:deadlock(circle), _) {
     circle.size >= 2 and result.has(circle[circle.size - 2]) and not @waits.by_waiter.has(session)
+  }
+
+  // A select that skips locked rows never leaves its session blocked, and never gets a deadlock.
+  claim if @last_event().statement.action is :query(query) and query.skips_locked() {
+    not @waits.by_waiter.has(session)
+      and @last_event().effect is not :waits(_) | :failed(:deadlock(_), _)
   }
 
   step = StepId { session, index: @sessions[session].steps_started - 1 }

@@ -31,6 +31,8 @@ spec fn Machine.may_have_released(self, waiter: SessionId, before: Machine) -> B
   }
 }
 
+spec fn Machine.last_event(self) -> Event { @events[@events.size - 1] }
+
 spec fn Machine.extends_events(self, before: Machine) -> Bool {
   before.events.size <= @events.size
     and every at, event in before.events { identical(@events[at], event) }
