@@ -140,3 +140,13 @@ spec fn Machine.is_aborted(self, session: SessionId) -> Bool {
 spec fn Machine.has_no_work(self, session: SessionId) -> Bool {
   @store.savepoint_count(session) == 0 and every id: RowId { @store.hold(session, id) is none }
 }
+
+// A query sees all that's committed, unless its transaction has one snapshot and has taken it.
+spec fn Machine.due_view(self, session: SessionId) -> View {
+  isolation = @script.sessions[session].isolation
+  if isolation is :transaction and @sessions[session].transaction.first_snapshot is some(snapshot) {
+    return View { session, isolation, snapshot }
+  }
+
+  View { session, isolation, snapshot: @store.now }
+}
