@@ -5,6 +5,7 @@ import ./machine { Machine }
 import ./model { World }
 import ./model_verdict { expected_verdict }
 import ./random_script { Style, committing_styles, random_plan, script_text }
+import ./report { judgment_lines }
 import ./script_parser { parse_script }
 import ./verdict { judge }
 
@@ -20,8 +21,7 @@ fn compare_with_model(seed: Int, style: Style) -> Text {
     world.step(session)
   }
 
-  history = history_of(machine)
-  lines = judge(script, history).lines(script, history)
+  lines = judgment_lines(machine)
   expect lines == expected_verdict(plans, world)
   lines.join(" | ")
 }

@@ -17,27 +17,31 @@ pub type Transcripts = all | first | off
 // Whether outcomes get a verdict. `anomalies` also leaves out the serializable ones.
 pub type Judging = off | serial | anomalies
 
-// An outcome's schedules, and its verdict if it gets one.
-type Group {
-  titles: List<Text> = [],
-  verdict: Verdict? = none,
-  verdict_lines: List<Text> = [],
-  left_open: List<SessionId> = [],
-}
+// What judging says of an outcome. A session that's left open is no part of the verdict, but is
+// named after it.
+type Judgment { verdict: Verdict, verdict_lines: List<Text>, left_open: List<SessionId> }
 
-fn Group.new(machine: Machine, judging: Judging) -> Group {
-  if judging is :off { return Group {} }
+fn Judgment.new(machine: Machine) -> Judgment {
   history = history_of(machine)
   verdict = judge(machine.script, history)
-  Group {
-    verdict_lines: verdict.lines(machine.script, history),
-    verdict,
-    left_open: history.left_open,
-  }
+  verdict_lines = verdict.lines(machine.script, history)
+  Judgment { verdict, verdict_lines, left_open: history.left_open }
+}
+
+fn Judgment.lines(self, script: Script) -> List<Text> {
+  if @left_open.is_empty() { return @verdict_lines }
+  @verdict_lines + ["left open, and not counted: {wording.sessions(script, @left_open)}"]
+}
+
+// An outcome's schedules, and its judgment if it gets one.
+type Group { titles: List<Text> = [], judgment: Judgment? }
+
+fn Group.new(machine: Machine, judging: Judging) -> Group {
+  Group { judgment: if judging is :off { none } else { Judgment.new(machine) } }
 }
 
 fn Group.is_left_out(self, judging: Judging) -> Bool {
-  judging is :anomalies and @verdict is some(:serializable(_))
+  judging is :anomalies and @judgment?.verdict is some(:serializable(_))
 }
 
 pub type Report {
@@ -81,7 +85,8 @@ pub fn write_report<E>(
     number += 1
     if group.is_left_out(judging) { continue }
     heading = "Outcome {number}, from {group.titles.size.with_noun("schedule", "schedules")}"
-    write(section(heading, outcome + group.verdict_lines + group.titles))
+    judged = group.judgment?.lines(script) else []
+    write(section(heading, outcome + judged + group.titles))
   }
 
   if judging is not :off {
@@ -129,23 +134,28 @@ fn Report.title(self, script: Script, schedule: Schedule) -> Text {
 fn Report.left_open_warning(self, script: Script) -> Text {
   var count = 0, sessions = Set<SessionId>()
   for _, group in @groups {
-    if group.is_left_out(@judging) and not group.left_open.is_empty() {
+    judgment = group.judgment else continue
+    if group.is_left_out(@judging) and not judgment.left_open.is_empty() {
       count += 1
-      sessions.extend(group.left_open)
+      sessions.extend(judgment.left_open)
     }
   }
 
   if count == 0 { return "" }
   outcomes = count.with_noun("outcome", "outcomes")
-  names = sessions.keys().sorted().map(session => script.sessions[session].name)
-  "Left open, and not counted, in {outcomes} not shown: {names.join(", ")}.\n"
+  names = wording.sessions(script, sessions.keys().sorted())
+  "Left open, and not counted, in {outcomes} not shown: {names}.\n"
 }
 
 fn Report.verdict_counts(self) -> Text {
-  serializable = @groups.count((_, group) => group.verdict is some(:serializable(_))).with_commas()
-  anomalies = @groups.count((_, group) => group.verdict is some(:anomaly(_, _))).with_commas()
-  not_judged = @groups.count((_, group) => group.verdict is some(:not_judged)).with_commas()
+  serializable = @count_text(verdict => verdict is :serializable(_))
+  anomalies = @count_text(verdict => verdict is :anomaly(_, _))
+  not_judged = @count_text(verdict => verdict is :not_judged)
   "Serializable: {serializable}. Anomalies: {anomalies}. Not judged: {not_judged}.\n"
+}
+
+fn Report.count_text(self, is_counted: fn(Verdict) -> Bool) -> Text {
+  @groups.count((_, group) => group.judgment is some(it) and is_counted(it.verdict)).with_commas()
 }
 
 fn Report.summary(self, plan: Plan, is_complete: Bool) -> Text {

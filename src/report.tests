@@ -2,6 +2,11 @@
 import server/scenarios { CommandResult, run_command }
 import ./main { crossed, with_script }
 
+// Returns what a judged report says of this schedule's outcome.
+pub fn judgment_lines(machine: Machine) -> List<Text> {
+  Judgment.new(machine).lines(machine.script)
+}
+
 test "a transcript shows what each session reads, waits for and loses" with scenarios {
   expected = """
     Schedule 1: a1 b1 a2 b2 a3 b3

@@ -58,7 +58,7 @@ fn has_too_many_orders(sizes: [Size]) -> Bool {
 }
 
 pub fn Verdict.lines(self, script: Script, history: History) -> List<Text> {
-  var lines: List<Text> = match self {
+  match self {
     :serializable([]) => ["serializable: no transactions"]
     :serializable(order) => ["serializable: {order_text(script, history, order)}"]
     :anomaly(closest, difference) => [
@@ -67,10 +67,6 @@ pub fn Verdict.lines(self, script: Script, history: History) -> List<Text> {
     ]
     :not_judged => ["not judged: more than {max_orders.with_commas()} orders"]
   }
-
-  open = history.left_open.map(session => script.sessions[session].name)
-  if not open.is_empty() { lines.push("left open, and not counted: {open.join(", ")}") }
-  lines
 }
 
 fn order_text(script: Script, history: History, order: Order) -> Text {

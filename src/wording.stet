@@ -2,7 +2,7 @@
 import ./execution { Reply }
 import ./fault { Fault }
 import ./script { Script, StepId }
-import ./store { Row, RowId }
+import ./store { Row, RowId, SessionId }
 import ./waits { Wait }
 
 pub fn rows(list: [Row]) -> Text {
@@ -19,6 +19,10 @@ pub fn row_ids(script: Script, ids: [RowId]) -> Text {
 }
 
 pub fn row_id(script: Script, id: RowId) -> Text { "{script.tables[id.table_id].name}[{id.key}]" }
+
+pub fn sessions(script: Script, ids: [SessionId]) -> Text {
+  ids.map(id => script.sessions[id].name).join(", ")
+}
 
 pub fn steps(script: Script, ids: [StepId]) -> Text {
   ids.map(id => script.step(id).name).join(" ")
