@@ -1,12 +1,12 @@
-// What an outcome is judged by: the transactions that count, and the rows that they left. All of it
-// follows from the outcome, so any of an outcome's schedules gives the same history.
+// The transactions that an outcome is judged by. They follow from the outcome, so any of its
+// schedules gives the same history.
 import ./execution { Reply }
 import ./expression { Scope, Variables }
 import ./fault { Fault }
 import ./machine { Event, Machine }
 import ./query { Query }
 import ./script { Statement, StepId }
-import ./store { Row, SessionId }
+import ./store { SessionId }
 
 pub type Answer = replied(Reply) | failed(Fault)
 
@@ -41,9 +41,6 @@ pub data Transaction { committed_by: StepId, operations: List<Operation> }
 pub data History {
   // The counted transactions of each session that has any, with the sessions in declared order.
   sequences: List<List<Transaction>>,
-  // The committed rows of each table that those use, in declared order. Any other table ends with
-  // its setup rows, both in the outcome and in every order.
-  final_rows: Map<Size, List<Row>>,
   // The sessions that ended inside a transaction that had begun a query.
   left_open: List<SessionId>,
 }
@@ -58,19 +55,11 @@ pub fn history_of(machine: Machine) -> History {
     if not log.counted.is_empty() { sequences.push(log.counted) }
   }
 
-  used = tables_used(sequences).keys().sorted()
-  final_rows = Map.of(used, table_id => (table_id, machine.store.committed_rows(table_id)))
-  History { sequences, final_rows, left_open }
+  History { sequences, left_open }
 }
 
-fn tables_used(sequences: [List<Transaction>]) -> Set<Size> {
-  var used = Set<Size>()
-  for_each_query(sequences, run => { used.add(run.query.source.id) })
-  used
-}
-
-pub fn for_each_query(sequences: [List<Transaction>], visit: fn(QueryRun)) {
-  for sequence in sequences {
+pub fn History.for_each_query(self, visit: fn(QueryRun)) {
+  for sequence in @sequences {
     for transaction in sequence {
       for operation in transaction.operations {
         if operation is :query(run) { visit(run) }

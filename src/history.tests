@@ -1,4 +1,6 @@
 import random
+import ./narrowing { whole_search }
+import ./orders { Search }
 import ./outcome { Outcome, outcome_of }
 import ./random_script { random_plan, script_text }
 import ./schedules { enumerate }
@@ -46,12 +48,12 @@ test "a query has the variables that it started with, even from a transaction th
     and run.variables == Map.of_pairs([("@n", 10)])
 }
 
-test "schedules with the same outcome have the same history" (seed: Int) {
+test "schedules with the same outcome have the same history and final rows" (seed: Int) {
   set_time_limit(120s)
-  var rng = random.new(seed), histories = Map<Outcome, History>()
+  var rng = random.new(seed), histories = Map<Outcome, (History, Search)>()
   script = parse_script(script_text(List.filled_by(3, _ => random_plan(edit rng, :crowding, 2))))
   _ = enumerate(script, 90, machine => {
-    history = history_of(machine)
-    expect histories.get_or_insert(outcome_of(machine), history) == history
+    judged_by = (history_of(machine), whole_search(machine))
+    expect histories.get_or_insert(outcome_of(machine), judged_by) == judged_by
   })
 }

@@ -1,80 +1,101 @@
-// Sets aside the rows that can make no difference to any order, so that a search needn't go through
-// them. A query has the same variables in every order, so if none matches a setup row, then none
-// changes it, and none ever comes to match it.
-import ./history { History, QueryRun, for_each_query }
-import ./orders { Difference }
-import ./store { Row, RowId }
+// Leaves out of a search what can make no difference to any order, so that judging needn't go
+// through it. Rows are cut down in three steps, each from what the one before has left:
+//
+// 1. `narrow` leaves out the tables that no counted query uses. They keep their setup rows, both in
+//    the outcome and in every order.
+// 2. It also leaves out the idle rows of the other tables. A query has the same variables in every
+//    order, so if none matches a setup row, then none changes it, and none ever comes to match it.
+//    `widen` puts these back where a verdict shows a whole table.
+// 3. At each turn of an order, `rows_in_reach` in replay.stet gives the transaction just the tables
+//    that it scans and the keys that it inserts. The other rows stay in the search for later turns.
+import ./history { History, QueryRun }
+import ./orders { Difference, Search }
+import ./store { Row, RowId, Store }
 
-// The setup rows and a history, both without the `idle` rows.
-pub data Narrowed { setup: Map<RowId, Row>, history: History, idle: Set<RowId> }
+// A search, and the setup rows that were left out of its tables.
+pub data Narrowed { search: Search, idle: Set<RowId> }
 
-pub fn narrow(setup: Map<RowId, Row>, history: History) -> Narrowed {
+// `store` is as the history left it.
+pub fn narrow(history: History, setup: Map<RowId, Row>, store: Store) -> Narrowed {
   // It only sets aside rows that the outcome left as they were, so it hides no change.
-  claim every id in result.idle { is_unchanged(id, setup, history) }
+  claim every id in result.idle { is_unchanged(id, setup, store.committed_rows(id.table_id)) }
 
-  // It keeps every transaction, and every other row.
-  claim identical(result.history.sequences, history.sequences)
+  // It keeps every transaction, and every other row of the tables that it keeps.
+  claim identical(result.search.sequences, history.sequences)
   claim every id: RowId {
-    result.setup.get(id) == if result.idle.has(id) { none } else { setup.get(id) }
+    is_kept = result.search.final_rows.has(id.table_id) and not result.idle.has(id)
+    result.search.setup.get(id) == if is_kept { setup.get(id) } else { none }
   }
 
-  claim every table_id, rows in history.final_rows {
-    result.history.final_rows.get(table_id) == without(result.idle, table_id, rows)
+  claim every table_id, rows in result.search.final_rows {
+    rows == without(result.idle, table_id, store.committed_rows(table_id))
   }
 
-  idle = idle_rows(setup, history)
-  var final_rows = Map<Size, List<Row>>()
-  for table_id, rows in history.final_rows { final_rows[table_id] = without(idle, table_id, rows) }
-
-  Narrowed {
-    setup: setup.filter((id, _) => not idle.has(id)),
-    history: History { ..history, final_rows },
-    idle,
+  by_table = uses_by_table(history)
+  used = Map.of(by_table.keys().sorted(), table_id => (table_id, store.committed_rows(table_id)))
+  var idle = Set<RowId>(), final_rows = Map<Size, List<Row>>()
+  for table_id, rows in used {
+    by_table[table_id].add_idle_rows(table_id, rows, setup, edit idle)
   }
+
+  for table_id, rows in used { final_rows[table_id] = without(idle, table_id, rows) }
+
+  kept = setup.filter((id, _) => final_rows.has(id.table_id) and not idle.has(id))
+  Narrowed { search: Search { sequences: history.sequences, setup: kept, final_rows }, idle }
 }
 
-spec fn is_unchanged(id: RowId, setup: Map<RowId, Row>, history: History) -> Bool {
-  setup.get(id) is some(row) and history.final_rows.get(id.table_id) is some(rows) and rows.has(row)
+spec fn is_unchanged(id: RowId, setup: Map<RowId, Row>, final_rows: [Row]) -> Bool {
+  setup.get(id) is some(row) and final_rows.has(row)
 }
 
 fn without(idle: Set<RowId>, table_id: Size, rows: [Row]) -> List<Row> {
   rows.filter(row => not idle.has(RowId { table_id, key: row[0] }))
 }
 
-// Puts the idle rows of the `whole` history back into a difference that was found without them.
-pub fn Narrowed.widen(self, difference: Difference, whole: History) -> Difference {
+// Puts the idle rows back into a difference that was found without them.
+pub fn Narrowed.widen(self, difference: Difference, setup: Map<RowId, Row>) -> Difference {
   :final_rows(table_id, rows) = difference else return difference
-  idle = whole.final_rows[table_id].filter(row => @idle.has(RowId { table_id, key: row[0] }))
+  idle = @idle.filter_map(id => if id.table_id == table_id { copy setup[id] } else { none })
   :final_rows(table_id, (rows + idle).sorted_by(row => row[0]))
 }
 
 // A table's selects, updates and deletes, and the keys of its inserts.
 type Uses { scans: List<QueryRun> = [], inserted: Set<Int> = Set() }
 
-fn idle_rows(setup: Map<RowId, Row>, history: History) -> Set<RowId> {
-  claim every id in result { is_unchanged(id, setup, history) }
-
-  var by_table = Map<Size, Uses>(), idle = Set<RowId>()
-  for_each_query(history.sequences, run => {
+// A table that no counted query uses has no entry.
+fn uses_by_table(history: History) -> Map<Size, Uses> {
+  var by_table = Map<Size, Uses>()
+  history.for_each_query(run => {
     edit own = by_table.get_or_insert(run.query.source.id, Uses {})
     if run.inserted_keys() is some(keys) { own.inserted.extend(keys) } else { own.scans.push(run) }
   })
 
-  for table_id, rows in history.final_rows {
-    edit own = by_table[table_id]
-    for row in rows {
-      id = RowId { table_id, key: row[0] }
-      if setup.get(id) != row or own.inserted.has(id.key) { continue }
-      if own.scans.all(run => test_filter(run, row) is :rejects) {
-        idle.add(id)
-      } else if own.scans.all(run => test_filter(run, row) is not :matches) {
-        // This row never changes, so a query that fails on it never gets to the later ones.
-        own.scans.retain(run => test_filter(run, row) is :rejects)
-      }
-    }
+  by_table
+}
+
+// `final_rows` are the table's, in key order.
+fn Uses.add_idle_rows(
+  self,
+  table_id: Size,
+  final_rows: [Row],
+  setup: Map<RowId, Row>,
+  edit idle: Set<RowId>,
+) {
+  claim every id in idle {
+    (old idle).has(id) or (id.table_id == table_id and is_unchanged(id, setup, final_rows))
   }
 
-  idle
+  var scans = copy @scans
+  for row in final_rows {
+    id = RowId { table_id, key: row[0] }
+    if setup.get(id) != row or @inserted.has(id.key) { continue }
+    if scans.all(run => test_filter(run, row) is :rejects) {
+      idle.add(id)
+    } else if scans.all(run => test_filter(run, row) is not :matches) {
+      // This row never changes, so a query that fails on it never gets to the later ones.
+      scans.retain(run => test_filter(run, row) is :rejects)
+    }
+  }
 }
 
 type FilterResult = matches | rejects | faults

@@ -1,7 +1,16 @@
 // What judging costs. These tests count the bytes that are allocated, since that's repeatable.
 import sim
+import ./history { history_of }
+import ./machine { Machine }
 import ./report { Judging, write_report }
 import ./script_parser { parse_script }
+
+// Returns the search for this schedule's outcome, with no table or row left out.
+pub fn whole_search(machine: Machine) -> Search {
+  script = machine.script
+  final_rows = Map.of(script.tables, it => (it.id, machine.store.committed_rows(it.id)))
+  Search { sequences: history_of(machine).sequences, setup: script.setup, final_rows }
+}
 
 // Four sessions each run the statement and leave their mark on row 1, and the last loses an update
 // to row 2. Only the final rows show that, so every order is run to its end.

@@ -1,11 +1,9 @@
-import ./history { history_of }
+import ./narrowing { whole_search }
 import ./short_script { run_turns, script_of_turns }
-import ./tables { setup_tables }
 
 fn best_for(turns: [Str]) -> Trial {
   script = script_of_turns("statement", turns)
-  history = history_of(run_turns(script))
-  best_order(history, setup_tables(script.setup, history))
+  best_order(whole_search(run_turns(script)))
 }
 
 test "of the orders that agree, the first is chosen, and not the one that really ran" {

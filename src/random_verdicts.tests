@@ -88,7 +88,7 @@ test "a schedule in which no two transactions overlap is never an anomaly" {
     history = history_of(machine)
     var orders = factorial(history.sequences.sum(sequence => sequence.size))
     for sequence in history.sequences { orders /= factorial(sequence.size) }
-    verdict = judge(script, history)
+    verdict = judge(history, script.setup, machine.store)
     expect if orders > 100_000 { verdict is :not_judged } else { verdict is :serializable(_) }
   }
 }

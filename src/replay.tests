@@ -1,13 +1,12 @@
 import ./history { history_of }
 import ./short_script { run_turns, script_of_turns }
-import ./tables { setup_tables }
 
 // Repeats session a's transaction, with these rows in t.
 fn replay_on(turns: [Str], rows: [Row]) -> Replay {
   script = script_of_turns("transaction", turns)
   history = history_of(run_turns(script))
   setup = Map.of(rows, row => (RowId { table_id: 0, key: row[0] }, row))
-  replay(history.sequences[0][0], setup_tables(setup, history))
+  replay(history.sequences[0][0], Tables.new([0], setup))
 }
 
 test "a transaction that gets the same results agrees, whatever it then writes" {

@@ -23,7 +23,7 @@ type Judgment { verdict: Verdict, verdict_lines: List<Text>, left_open: List<Ses
 
 fn Judgment.new(machine: Machine) -> Judgment {
   history = history_of(machine)
-  verdict = judge(machine.script, history)
+  verdict = judge(history, machine.script.setup, machine.store)
   verdict_lines = verdict.lines(machine.script, history)
   Judgment { verdict, verdict_lines, left_open: history.left_open }
 }

@@ -3,30 +3,29 @@ import ./history { History }
 import ./narrowing { narrow }
 import ./orders { Difference, Order, best_order, tried }
 import ./script { Script }
-import ./tables { setup_tables }
+import ./store { Row, RowId, Store }
 import ./wording
 
 const max_orders = 100_000
 
 pub type Verdict = serializable(Order) | anomaly(closest: Order, Difference) | not_judged
 
-pub fn judge(script: Script, history: History) -> Verdict {
+// `store` is as the history left it.
+pub fn judge(history: History, setup: Map<RowId, Row>, store: Store) -> Verdict {
+  spec cut = narrow(history, setup, store)
+
   // An outcome is only serializable if the named order agrees with it.
   claim if result is :serializable(order) {
-    narrowed = narrow(script.setup, history)
-    setup = setup_tables(narrowed.setup, narrowed.history)
-    tried(narrowed.history, setup, order) is some(trial) and trial.difference is none
+    tried(cut.search, order) is some(trial) and trial.difference is none
   }
 
   // It's only an anomaly if no order agrees. The named one has this difference, and none is closer.
   claim if result is :anomaly(closest, difference) {
-    narrowed = narrow(script.setup, history)
-    setup = setup_tables(narrowed.setup, narrowed.history)
-    tried(narrowed.history, setup, closest) is some(named)
+    tried(cut.search, closest) is some(named)
       and named.difference is some(found)
-      and narrowed.widen(found, history) == difference
+      and cut.widen(found, setup) == difference
       and every order: Order {
-        if tried(narrowed.history, setup, order) is some(other) {
+        if tried(cut.search, order) is some(other) {
           other.difference is not none and other.agreed <= named.agreed
         }
       }
@@ -36,10 +35,10 @@ pub fn judge(script: Script, history: History) -> Verdict {
   claim (result is :not_judged) == has_too_many_orders(history.sequences.map(it => it.size))
 
   if has_too_many_orders(history.sequences.map(sequence => sequence.size)) { return :not_judged }
-  narrowed = narrow(script.setup, history)
-  best = best_order(narrowed.history, setup_tables(narrowed.setup, narrowed.history))
+  narrowed = narrow(history, setup, store)
+  best = best_order(narrowed.search)
   difference = best.difference else return :serializable(best.order)
-  :anomaly(best.order, narrowed.widen(difference, history))
+  :anomaly(best.order, narrowed.widen(difference, setup))
 }
 
 // `sizes` has each session's number of transactions.
