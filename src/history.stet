@@ -20,12 +20,17 @@ pub data QueryRun {
   answer: Answer,
 }
 
-// Returns the keys that an insert may look at, or none for any other query.
-pub fn QueryRun.inserted_keys(self) -> List<Int>? {
-  :insert(rows) = @query.verb else return none
+// Which of its table's rows a query may look at.
+pub type Reach = whole_table | keys(List<Int>)
+
+// An insert only looks at its own keys, and any other query scans.
+pub fn QueryRun.reach(self) -> Reach {
+  :insert(rows) = @query.verb else return :whole_table
 
   // An insert that fails here does so again when it's repeated, before it looks at any row.
-  rows.map(values => Scope { variables: @variables }.value(values[0])) catch _ { List<Int>() }
+  :keys(rows.map(values => Scope { variables: @variables }.value(values[0])) catch _ {
+    List<Int>()
+  })
 }
 
 // A query, or another statement that took effect. What an error undoes needs no operation, since

@@ -67,7 +67,10 @@ fn uses_by_table(history: History) -> Map<Size, Uses> {
   var by_table = Map<Size, Uses>()
   history.for_each_query(run => {
     edit own = by_table.get_or_insert(run.query.source.id, Uses {})
-    if run.inserted_keys() is some(keys) { own.inserted.extend(keys) } else { own.scans.push(run) }
+    match run.reach() {
+      :keys(keys) => own.inserted.extend(keys)
+      :whole_table => own.scans.push(run)
+    }
   })
 
   by_table
@@ -85,22 +88,34 @@ fn Uses.add_idle_rows(
     (old idle).has(id) or (id.table_id == table_id and is_unchanged(id, setup, final_rows))
   }
 
-  var scans = copy @scans
+  // A row that nothing matches never changes. So a scan that fails on it does so in every order,
+  // and never gets to the later rows.
+  var stopped = Set<Size>()
   for row in final_rows {
     id = RowId { table_id, key: row[0] }
     if setup.get(id) != row or @inserted.has(id.key) { continue }
-    if scans.all(run => test_filter(run, row) is :rejects) {
-      idle.add(id)
-    } else if scans.all(run => test_filter(run, row) is not :matches) {
-      // This row never changes, so a query that fails on it never gets to the later ones.
-      scans.retain(run => test_filter(run, row) is :rejects)
+    match @test_filters(row, stopped) {
+      :all_reject => idle.add(id)
+      :one_matches => {}
+      :some_fail(scans) => stopped.extend(scans)
     }
   }
 }
 
-type FilterResult = matches | rejects | faults
+// What the scans that get to a row make of it. Those that fail are given by their positions.
+type Filtering = all_reject | one_matches | some_fail(scans: List<Size>)
 
-fn test_filter(run: QueryRun, row: Row) -> FilterResult {
-  is_match = run.query.matches(row, run.variables) catch _ { return :faults }
-  if is_match { :matches } else { :rejects }
+fn Uses.test_filters(self, row: Row, stopped: Set<Size>) -> Filtering {
+  var failing = List<Size>()
+  for at, run in @scans {
+    if stopped.has(at) { continue }
+    is_match = run.query.matches(row, run.variables) catch _ {
+      failing.push(at)
+      continue
+    }
+
+    if is_match { return :one_matches }
+  }
+
+  if failing.is_empty() { :all_reject } else { :some_fail(failing) }
 }

@@ -73,18 +73,20 @@ fn repeat_query(run: QueryRun, edit store: Store) -> Answer {
 }
 
 // Returns all the rows of the tables that a transaction scans, and any at the keys that it inserts.
-// Without the rest, a replay takes about as long as the transaction did.
+// Without the rest, a replay takes about as long as the transaction did. narrowing.stet says what
+// was left out before this.
 fn rows_in_reach(transaction: Transaction, tables: Tables) -> Map<RowId, Row> {
   var rows = Map<RowId, Row>(), scanned = Set<Size>()
   for operation in transaction.operations {
     :query(run) = operation else continue
     table_id = run.query.source.id
-    if run.inserted_keys() is some(keys) {
-      for key in keys {
+    match run.reach() {
+      :keys(keys) => for key in keys {
         if tables.tree(table_id).get(key) is some(row) { rows[RowId { table_id, key }] = row }
       }
-    } else if scanned.add(table_id) {
-      for row in take tables.tree(table_id).rows() { rows[RowId { table_id, key: row[0] }] = row }
+      :whole_table => if scanned.add(table_id) {
+        for row in take tables.tree(table_id).rows() { rows[RowId { table_id, key: row[0] }] = row }
+      }
     }
   }
 
