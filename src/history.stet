@@ -63,14 +63,18 @@ pub fn history_of(machine: Machine) -> History {
   History { sequences, left_open }
 }
 
-pub fn History.for_each_query(self, visit: fn(QueryRun)) {
+// Returns the queries of all the counted transactions.
+pub fn History.queries(self) -> List<read QueryRun> {
+  var runs = List<read QueryRun>()
   for sequence in @sequences {
     for transaction in sequence {
       for operation in transaction.operations {
-        if operation is :query(run) { visit(run) }
+        if operation is :query(run) { runs.push(run) }
       }
     }
   }
+
+  runs
 }
 
 type SessionLog {
