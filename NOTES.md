@@ -27,7 +27,6 @@
 - A savepoint's name that's used twice means the newer one. Releasing one, or going back to it, forgets those set after it.
 - Sessions that one statement releases run in the order that they joined their lines, by waiting or giving way, even if the rows differ.
 - A `skip locked` that has given way doesn't go back for a row that it skipped. With a snapshot per transaction, it may get a write conflict when it resumes. A row that it passes over doesn't count toward its `limit`, and is listed before the skipped ones.
-- A select, an update or a delete reads its whole table, even for one key, so its time grows with the table.
 
 **The report**
 - An impossible schedule has no outcome, and its transcript is printed even with `--transcripts off`.

@@ -67,3 +67,14 @@ test "schedules are enumerated if none are listed, or on request" with scenarios
     expect run_command("script --limit 0").exit_code == 2
   })
 }
+
+const readme: [u8] = embed "../README.md"
+const withdrawals: [u8] = embed "../examples/withdrawals.txs"
+
+test "README.md's example runs as it's shown" with scenarios {
+  arguments = "examples/withdrawals.txs" + each("", " --enumerate --anomalies --transcripts off")
+  scenarios.run(main, autostart: false, files: [("examples/withdrawals.txs", withdrawals)], () => {
+    expect readme.contains(withdrawals) and readme.contains("out/interleave {arguments}\n")
+    expect readme.contains("```\n{run_command(arguments).stdout}```")
+  })
+}

@@ -10,7 +10,8 @@ const max_orders = 100_000
 
 pub type Verdict = serializable(Order) | anomaly(closest: Order, Difference) | not_judged
 
-// `store` is as the history left it.
+// `store` is as the history left it. The claims are about the search that `narrow` leaves. That the
+// whole search would give the same verdict is only tested, in narrowing.tests.
 pub fn judge(history: History, setup: Map<RowId, Row>, store: Store) -> Verdict {
   spec cut = narrow(history, setup, store)
 
