@@ -183,7 +183,7 @@ If any outcomes that `--anomalies` leaves out have a `left open` line, one line 
 
 **Some results look like faults, and aren't.**
 - `skip locked` can make an anomaly, since an order has no locked rows to skip.
-- Two members of one circle can both be aborted. A victim that retries may retake a row that nobody is in line for, and another member that goes on to need that row can then close a new circle.
+- A deadlock's survivor can be aborted by a second deadlock. A victim that retries may retake a row that nobody is in line for, and another member that goes on to need that row can then close a new circle.
 
 **Some scripts are slow.**
 - Judging grows steeply when every order leaves different rows, since each outcome is searched separately. The 5,040 outcomes of seven such transactions take about half a minute, and in a review, eight hadn't finished after nine minutes.
@@ -239,9 +239,9 @@ That it does take the free rows that match, in key order, is only tested: a sele
 It's only tested that enumeration finds each schedule once, and says when it stopped at the limit.
 
 **Verdicts**
-- These rules are about the search that's made once the unused tables and idle rows have been left out. An outcome is only called serializable if the named order agrees when it's replayed, and only an anomaly if no order does. The closest order gives the difference that's reported, and no order has more queries that agree. An order gives each session a turn for each of its counted transactions.
+- The search for an order leaves out some tables and rows, and what's proved is about those that it keeps. An outcome is only called serializable if the named order agrees when it's replayed, and only an anomaly if no order does. The closest order gives the difference that's reported, and no order has more queries that agree. An order gives each session a turn for each of its counted transactions.
 - A replayed transaction agrees just if each of its queries gets the recorded result, and a whole order only if it also leaves each table's recorded rows.
-- A table is only left out if no counted query uses it. A row is only left out as idle if it's a setup row that the outcome left as it was, no counted insert names its key, and each other counted query of its table rejects it or fails on an earlier row. No other row or transaction is left out.
+- A table is only left out if no counted query uses it. A row is only left out of the other tables if it's a setup row that the outcome left as it was, no counted insert names its key, and each other counted query of its table rejects it or fails on an earlier row. No other row or transaction is left out.
 - With or without judging, each schedule is a new run of just its steps, as above.
 
 So it's proved that the search misses no order. It isn't proved that an order is replayed correctly, since the claims use the same code for that. These are only tested:
